@@ -1,0 +1,59 @@
+// When something happened, as closely as it was recorded: at one instant, or some time in a day.
+import time
+
+// The event happened at a moment from `first` to `last`, which are both included.
+pub data Window { first: Moment, last: Moment } where last == first or last - first == 24h - 1us
+
+pub fn Window.at(moment: Moment) -> Window { Window { first: moment, last: moment } }
+
+// Returns a date's whole day, at a place that's `offset` minutes east of UTC.
+pub fn Window.day(date: time.Date, offset: time.Offset) -> Window {
+  // A change recorded only by date is possible from that day's midnight up to the next.
+  claim every moment: Moment {
+    result.has(moment) == (0s <= moment + offset * 1m - date.start_of_day() < 24h)
+  }
+
+  midnight = date.start_of_day() - offset * 1m
+  Window { first: midnight, last: midnight + 24h - 1us }
+}
+
+pub spec fn Window.has(self, moment: Moment) -> Bool { @first <= moment <= @last }
+
+// Returns the round time by which the event has surely happened: its instant, or the next midnight.
+pub fn Window.end(self) -> Moment {
+  if @first == @last { @last } else { @last + 1us }
+}
+
+// Returns whether this event surely came before the other.
+pub fn Window.is_before(self, other: Window) -> Bool { @last < other.first }
+
+// Returns whether the two events may have happened within `tolerance` of each other.
+pub fn Window.is_near(self, other: Window, tolerance: Duration) -> Bool {
+  claim every mine: Moment, theirs: Moment {
+    if @has(mine) and other.has(theirs) and (mine - theirs).abs() <= tolerance { result }
+  }
+
+  other.first - @last <= tolerance and @first - other.last <= tolerance
+}
+
+// Reads Z, or an offset such as +09:00.
+pub fn parse_offset(text: Str) -> time.Offset? {
+  if not (text.starts_with("Z") or text.starts_with("+") or text.starts_with("-")) { return none }
+  (_, offset) = time.Timestamp.parse_zoned("2000-01-01T00:00:00{text}") catch _ { return none }
+  offset
+}
+
+// Reads a date or an RFC 3339 time. Either may end in an offset, and is otherwise at `local`.
+pub fn Window.parse(text: Str, local: time.Offset) -> Window? {
+  date_text = text.first_bytes(10)
+  date = try time.Date.parse(date_text)
+  rest = text[date_text.size..]
+  if rest.is_empty() { return Window.day(date, local) }
+  if parse_offset(rest) is some(offset) { return Window.day(date, offset) }
+  if time.parse(text) is some(moment) { return Window.at(moment) }
+  Window.at((try time.parse("{text}Z")) - local * 1m)
+}
+
+pub fn moment_text(moment: Moment, offset: time.Offset) -> Text {
+  time.Timestamp.of(moment).format_with_offset(offset)
+}

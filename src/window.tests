@@ -1,0 +1,48 @@
+const japan: time.Offset = 540
+
+fn utc(text: Str) -> Moment { time.parse(text) else panic("that's a time") }
+fn in_japan(text: Str) -> Window { Window.parse(text, japan) else panic("that's a time") }
+
+test "a date covers its whole local day" {
+  day = Window { first: utc("2011-03-10T15:00:00Z"), last: utc("2011-03-11T14:59:59.999999Z") }
+  expect in_japan("2011-03-11") == day
+  expect Window.parse("2011-03-11+09:00", 0) == day
+  expect day.end() == utc("2011-03-11T15:00:00Z")
+  expect in_japan("2011-03-11Z").first == utc("2011-03-11T00:00:00Z")
+}
+
+test "a time is local unless it gives an offset" {
+  text = each("2011-03-11T14:46:18", "2011-03-11T05:46:18Z", "2011-03-11T00:46:18-05:00")
+  expect in_japan(text) == Window.at(utc("2011-03-11T05:46:18Z"))
+  expect moment_text(in_japan(text).end(), japan) == "2011-03-11T14:46:18+09:00"
+}
+
+test "what isn't a date or a time is refused" {
+  text = each(
+    "",
+    "2011",
+    "2011-02-29",
+    "2011-03-11T",
+    "2011-03-11.5Z",
+    "2011-03-11+24:00",
+    "平成23年3月",
+  )
+  expect Window.parse(text, japan) is none
+}
+
+test "an instant is near a day from its first moment to its last" {
+  day = in_japan("2011-03-11")
+  expect day.is_near(in_japan(each("2011-03-11T00:00:00", "2011-03-11T23:59:59.999999")), 0s)
+  expect not day.is_near(in_japan(each("2011-03-10T23:59:59", "2011-03-12T00:00:00")), 0s)
+}
+
+test "24 hours reaches the days on either side, and no further" {
+  day = in_japan("2011-03-11")
+  expect day.is_near(in_japan(each("2011-03-10", "2011-03-12", "2011-03-10T00:00:00")), 24h)
+  expect not day.is_near(in_japan(each("2011-03-09", "2011-03-13", "2011-03-13T00:00:00")), 24h)
+}
+
+test "a day isn't before an instant within it" {
+  expect not in_japan("2011-03-11").is_before(in_japan("2011-03-11T23:00:00"))
+  expect in_japan("2011-03-11").is_before(in_japan("2011-03-12"))
+}
