@@ -1,0 +1,27 @@
+// Parses XML with Go's encoding/xml. xml.go answers the port.
+
+pub data Attribute { name: Text, value: Text }
+
+// Names have no prefix, and attributes in a namespace, such as xsi:schemaLocation, are left out.
+pub data Element {
+  name: Text,
+  line: Int,
+  attributes: List<Attribute>,
+  text: Text,  // all the text that's directly inside it, without the space around it
+  children: List<Element>,
+}
+
+pub data Malformed { line: Int, message: Text }
+
+pub port Xml {
+  // Returns the root of a UTF-8 document. The root is at depth 1.
+  parse(document: [u8], max_depth: Int) readonly -> Element fails Malformed
+}
+
+pub fn Element.attribute(self, name: Str) -> Str? {
+  for attribute in @attributes {
+    if attribute.name == name { return attribute.value }
+  }
+
+  none
+}

@@ -1,0 +1,45 @@
+const sample = """
+  <?xml version="1.0" encoding="UTF-8"?>
+  <!-- a comment -->
+  <g:log xmlns:g="urn:g" xmlns="urn:d" g:id="other" id=" 7 ">
+    <name>\u{3000}つくば &amp; <![CDATA[<2>]]> </name>
+  </g:log>
+  """
+
+test "a document is read as a tree, with or without a byte-order mark" {
+  root = Xml.parse(each("", "\u{feff}") + sample, 2)
+  name = Element { name: "name", line: 4, attributes: [], text: "つくば & <2>", children: [] }
+  attributes: List<Attribute> = [Attribute { name: "id", value: "7" }]
+  expect root == Element { name: "log", line: 3, attributes, text: "", children: [name] }
+  expect root.attribute("id") == "7" and root.attribute("name") is none
+}
+
+fn refusal(document: Str) -> Text {
+  _ = Xml.parse(document, 2) catch e { return "{e.line}: {e.message}" }
+  "accepted"
+}
+
+test refusal {
+  ""                   => "1: expected one root element, and no text outside it"
+  "<a/><a/>"           => "1: expected one root element, and no text outside it"
+  "<a/>b"              => "1: expected one root element, and no text outside it"
+  "<a>\n<b>"           => "2: unexpected EOF"
+  "<a/></a>"           => "1: unexpected end element </a>"
+  "<a>\n\n</b>"        => "3: element <a> closed by </b>"
+  "<a b='1' b='2'/>"   => "1: the attribute b is repeated"
+  "<a><b><c/></b></a>" => "1: <c> is nested too deeply"
+  "<!DOCTYPE a [<!ENTITY e SYSTEM 'secret'>]><a>&e;</a>" => "1: invalid character entity &e;"
+  "<?xml version='1.0' encoding='Shift_JIS'?><a/>" =>
+    "1: only UTF-8 is read, so convert the file and its declaration"
+}
+
+test "a damaged document is read or refused, and never crashes Go" (position: u16, byte: u8) {
+  var document = copy sample.bytes
+  document[Int(position) % document.size] = byte
+  root = Xml.parse(document, 2) catch e {
+    expect e.line >= 1
+    return
+  }
+
+  expect root.line >= 1
+}
