@@ -54,6 +54,11 @@ pub fn Window.parse(text: Str, local: time.Offset) -> Window? {
   Window.at((try time.parse("{text}Z")) - local * 1m)
 }
 
+// Says why `Window.parse` refused a text.
+pub fn not_a_time(text: Str) -> Text {
+  "expected a date or a time, such as 2011-03-11 or 2011-03-11T14:46:18, not '{text}'"
+}
+
 pub fn moment_text(moment: Moment, offset: time.Offset) -> Text {
   time.Timestamp.of(moment).format_with_offset(offset)
 }

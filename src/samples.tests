@@ -1,0 +1,5 @@
+// Short ways for tests to write what a log says.
+import ./window { Window }
+
+// Reads a date or a time, in UTC unless it has an offset.
+pub fn on(text: Str) -> Window { Window.parse(text, 0) else panic("that's a date or a time") }
