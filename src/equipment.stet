@@ -25,3 +25,12 @@ pub data Statement {
   issued: Window?,              // none unless it's a correction
   installation: Installation?,  // none if it's withdrawn
 }
+
+// An installation that still stands once the corrections are applied.
+pub data Record {
+  key: EntryKey,
+  source: Source,
+  installation: Installation,
+  is_correction: Bool = false,
+  is_disputed: Bool = false,  // another version of its entry stands too, or it corrects nothing
+}

@@ -1,5 +1,14 @@
 // Short ways for tests to write what a log says.
+import ./equipment { Equipment, Installation }
 import ./window { Window }
 
 // Reads a date or a time, in UTC unless it has an offset.
 pub fn on(text: Str) -> Window { Window.parse(text, 0) else panic("that's a date or a time") }
+
+pub fn stay(model: Str, installed: Str, removed: Str? = none) -> Installation {
+  Installation {
+    equipment: Equipment { model },
+    installed: on(installed),
+    removed: removed.map(text => on(text)),
+  }
+}

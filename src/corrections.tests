@@ -1,0 +1,75 @@
+import ./equipment { Kind, Source }
+import ./samples { on, stay }
+
+// A statement about entry 1 of its kind. With no model, it withdraws the entry.
+fn says(line: Int, model: Str?, issued: Str? = none, kind: Kind = :antenna) -> Statement {
+  Statement {
+    key: EntryKey { kind, id: "1" },
+    source: Source { file: "a.xml", line },
+    issued: issued.map(text => on(text)),
+    installation: model.map(name => stay(name, "2001-01-01")),
+  }
+}
+
+// Lists the models that stand, with a ? after each one that's disputed.
+fn outcome(statements: [Statement]) -> Text {
+  records = apply(statements).flat_map(entry => entry.records())
+  records
+    .map(each => each.installation.equipment.model + if each.is_disputed { "?" } else { "" })
+    .join(" ")
+}
+
+test "the correction that was issued last stands, wherever it's written" {
+  expect outcome([says(1, "C", "2013-01-01"), says(2, "B", "2012-12-31"), says(3, "A")]) == "C"
+}
+
+test "a withdrawn entry is gone, until a later correction restates it" {
+  withdrawn: List<Statement> = [says(1, "A"), says(2, none, "2012-01-01")]
+  expect outcome(withdrawn) == ""
+  expect outcome(withdrawn + [says(3, "B", "2013-01-01")]) == "B"
+}
+
+test "corrections that can't be put in order both stand, until a later one settles it" {
+  same_day = each("2012-01-01", "2012-01-01T23:00:00")
+  tied: List<Statement> = [says(1, "A"), says(2, "B", "2012-01-01"), says(3, "C", same_day)]
+  expect outcome(tied) == "B? C?"
+  expect outcome(tied + [says(4, "D", "2012-01-02")]) == "D"
+}
+
+test "a withdrawal disputes a correction from the same day" {
+  expect outcome([says(1, "A"), says(2, "B", "2012-01-01"), says(3, none, "2012-01-01")]) == "B?"
+}
+
+test "an entry that's written twice is disputed only if the two differ" {
+  expect outcome([says(1, "A"), says(2, "A")]) == "A"
+  expect outcome([says(1, "A"), says(2, "B")]) == "A? B?"
+}
+
+test "a correction of an entry that's in no log is kept, and disputed" {
+  expect outcome([says(1, "A", kind: :mount), says(2, "B", "2012-01-01")]) == "A B?"
+}
+
+table Issued | text: Str? {
+  original   | none
+  day        | "2012-01-01"
+  morning    | "2012-01-01T09:00:00"
+  evening    | "2012-01-01T21:00:00"
+  next_day   | "2012-01-02"
+}
+
+type Model = a | b
+
+test "no entry is lost, and the order of the logs doesn't matter" (
+  said: List<(Kind, Model?, Issued)>,
+) {
+  var statements = List<Statement>()
+  for line, (kind, model, issued) in said {
+    statements.push(says(line, model?.name, issued.text, kind))
+  }
+
+  entries = apply(statements)
+  expect entries == apply(statements.reversed())
+  for statement in statements {
+    expect entries.count(entry => entry.key == statement.key and not entry.versions.is_empty()) == 1
+  }
+}
