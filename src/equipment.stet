@@ -13,6 +13,51 @@ pub data Equipment { model: Text, serial: Text? = none, detail: Text? = none }
 // One piece of equipment's stay at a station. It's still there if `removed` is none.
 pub data Installation { equipment: Equipment, installed: Window, removed: Window? = none }
 
+pub fn Installation.may_be_there(self, moment: Moment) -> Bool {
+  // Equipment may be there whenever some reading of its dates says that it was.
+  claim every put_in: Moment, taken_out: Moment {
+    if @installed.has(put_in) and put_in <= moment and @removed_after(moment, taken_out) { result }
+  }
+
+  if @removed is some(removed) and removed.end() <= moment { return false }
+  @installed.first <= moment
+}
+
+pub fn Installation.is_surely_there(self, moment: Moment) -> Bool {
+  // It's surely there only if every reading of its dates says so.
+  claim if result {
+    every put_in: Moment {
+      if @installed.has(put_in) { put_in <= moment }
+    }
+  }
+
+  claim if result and @removed is some(removed) {
+    every taken_out: Moment {
+      if removed.has(taken_out) { moment < taken_out }
+    }
+  }
+
+  if @removed is some(removed) and removed.first <= moment { return false }
+  @installed.end() <= moment
+}
+
+spec fn Installation.removed_after(self, moment: Moment, taken_out: Moment) -> Bool {
+  removed = @removed else return true
+  removed.has(taken_out) and moment < taken_out
+}
+
+// Returns whether it was removed no later than it was installed, so that it covers no time.
+pub fn Installation.is_backwards(self) -> Bool { not @may_be_there(@installed.first) }
+
+// Returns whether the two overlap however their dates are read. A swap on one day doesn't.
+pub fn Installation.clashes_with(self, other: Installation) -> Bool {
+  not @may_precede(other) and not other.may_precede(self)
+}
+
+fn Installation.may_precede(self, other: Installation) -> Bool {
+  @removed is some(removed) and removed.first <= other.installed.last
+}
+
 // The name by which a correction refers to an entry.
 pub data EntryKey { kind: Kind, id: Text }
 

@@ -1,5 +1,5 @@
 // Short ways for tests to write what a log says.
-import ./equipment { Equipment, Installation }
+import ./equipment { EntryKey, Equipment, Installation, Kind, Record, Source }
 import ./window { Window }
 
 // Reads a date or a time, in UTC unless it has an offset.
@@ -10,5 +10,14 @@ pub fn stay(model: Str, installed: Str, removed: Str? = none) -> Installation {
     equipment: Equipment { model },
     installed: on(installed),
     removed: removed.map(text => on(text)),
+  }
+}
+
+// The entry's id is its model.
+pub fn record(kind: Kind, model: Str, installed: Str, removed: Str? = none) -> Record {
+  Record {
+    key: EntryKey { kind, id: model },
+    source: Source { file: "a.xml", line: 1 },
+    installation: stay(model, installed, removed),
   }
 }

@@ -1,0 +1,130 @@
+// Divides a station's history into periods of unchanged equipment.
+//
+// The day of a change that was recorded only by date is a period of its own, with all the equipment
+// that may have been there during it.
+import ./equipment { Installation, Kind, Record }
+
+// A period includes its start and not its end. The last one has no end.
+pub data Period { start: Moment, end: Moment?, records: List<Record> }
+
+// What the records say about one kind of equipment in one period.
+pub type Status =
+  | known      // one piece was there throughout
+  | uncertain  // it changed at some time in the period
+  | gap        // nothing is recorded
+  | conflict   // the records contradict each other
+
+pub spec fn Period.has(self, moment: Moment) -> Bool {
+  @start <= moment and not (@end is some(end) and end <= moment)
+}
+
+pub fn Period.records_of(self, kind: Kind) -> List<Record> {
+  @records.filter(record => record.key.kind == kind)
+}
+
+pub fn Period.status(self, kind: Kind) -> Status {
+  claim (result is :gap) == @records.all(record => record.key.kind != kind)
+
+  // Equipment is only called known if it's surely there, undisputed, and has no rival.
+  claim if result is :known {
+    @records_of(kind) is [only]
+      and only.installation.is_surely_there(@start)
+      and not only.is_disputed
+  }
+
+  // Two of a kind that are both surely there are a conflict.
+  claim if @records_of(kind).count(record => record.installation.is_surely_there(@start)) > 1 {
+    result is :conflict
+  }
+
+  records = @records_of(kind)
+  if records.is_empty() { return :gap }
+  if records.any(record => record.is_disputed) or has_clash(records) { return :conflict }
+  if records is [only] and only.installation.is_surely_there(@start) { :known } else { :uncertain }
+}
+
+fn has_clash(records: [Record]) -> Bool {
+  for at, record in records {
+    if records[..at].any(other => other.installation.clashes_with(record.installation)) {
+      return true
+    }
+  }
+
+  false
+}
+
+spec fn is_unchanged(installation: Installation, since: Moment, until: Moment) -> Bool {
+  installation.may_be_there(since) == installation.may_be_there(until)
+    and installation.is_surely_there(since) == installation.is_surely_there(until)
+}
+
+// Returns the moments at which the equipment becomes or stops being possibly, or surely, there.
+fn turning_points(installation: Installation) -> List<Moment> {
+  claim if not installation.is_backwards() { result.has(installation.installed.first) }
+  claim every since: Moment, until: Moment {
+    if since <= until and not is_unchanged(installation, since, until) {
+      any point in result { since < point <= until }
+    }
+  }
+
+  var points = List<Moment>()
+  if installation.is_backwards() { return points }
+
+  is_ever_sure = installation.is_surely_there(installation.installed.end())
+  points.push(installation.installed.first)
+  if is_ever_sure { points.push(installation.installed.end()) }
+  if installation.removed is some(removed) {
+    if is_ever_sure { points.push(removed.first) }
+    points.push(removed.end())
+  }
+
+  points
+}
+
+fn period_starts(records: [Record]) -> List<Moment> {
+  claim every i in 0..result.size, j in 0..i { result[j] < result[i] }
+  claim every record in records, point in turning_points(record.installation) { result.has(point) }
+
+  var starts = records.flat_map(record => turning_points(record.installation))
+  starts.sort()
+  starts.dedup()
+  starts
+}
+
+pub fn periods(records: [Record]) -> List<Period> {
+  // Periods never overlap.
+  claim every i in 0..result.size, j in 0..i {
+    every moment: Moment { not (result[i].has(moment) and result[j].has(moment)) }
+  }
+
+  // Each lasts some time, and begins where the one before it ends. The last goes on.
+  claim every i in 1..result.size {
+    result[i - 1].start < result[i].start and result[i - 1].end == result[i].start
+  }
+
+  claim if result.last() is some(last) { last.end is none }
+
+  // The first begins no later than any equipment may have been there.
+  claim every record in records, moment: Moment {
+    if record.installation.may_be_there(moment) { result.size > 0 and result[0].start <= moment }
+  }
+
+  // At every moment of a period, it lists just the records that may hold then. So no gap is filled,
+  // and no record is dropped in favor of another.
+  claim every period in result, record in records, moment: Moment {
+    if period.has(moment) {
+      period.records.has(record) == record.installation.may_be_there(moment)
+        and record.installation.is_surely_there(period.start)
+          == record.installation.is_surely_there(moment)
+    }
+  }
+
+  claim every period in result, record in period.records { records.has(record) }
+
+  starts = period_starts(records)
+  List.filled_by(starts.size, at => Period {
+    start: starts[at],
+    end: starts.get(at + 1),
+    records: records.filter(record => record.installation.may_be_there(starts[at])),
+  })
+}
