@@ -1,5 +1,6 @@
 // Short ways for tests to write what a log says.
-import ./equipment { EntryKey, Equipment, Installation, Kind, Record, Source }
+import ./equipment { EntryKey, Equipment, Installation, Kind, Record, Source, Statement }
+import ./station_log { StationLog }
 import ./window { Window }
 
 // Reads a date or a time, in UTC unless it has an offset.
@@ -20,4 +21,17 @@ pub fn record(kind: Kind, model: Str, installed: Str, removed: Str? = none) -> R
     source: Source { file: "a.xml", line: 1 },
     installation: stay(model, installed, removed),
   }
+}
+
+// A log in UTC that has these records as its entries, and no position.
+pub fn log_of(station: Str, records: [Record], file: Str = "a.xml") -> StationLog {
+  source = Source { file, line: 1 }
+  statements = records.map(each => Statement {
+    key: each.key,
+    source,
+    issued: none,
+    installation: each.installation,
+  })
+
+  StationLog { station, source, offset: 0, statements }
 }

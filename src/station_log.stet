@@ -13,6 +13,7 @@ const max_depth = 5
 
 pub data StationLog {
   station: Text,
+  source: Source,
   offset: time.Offset,
   position: Position? = none,
   statements: List<Statement> = [],
@@ -39,7 +40,7 @@ pub fn parse(file: Str, document: [u8]) -> StationLog {
     else fail malformed(root, "utcOffset must be Z, or an offset such as +09:00")
   reader = Reader { file, offset }
 
-  var log = StationLog { station, offset }
+  var log = StationLog { station, source: Source { file, line: root.line }, offset }
   if only_child(root, "position") is some(element) { log.position = read_position(element) }
   for kind in Kind.all {
     section = only_child(root, kind.section) else continue

@@ -1,0 +1,88 @@
+import ./equipment { Kind }
+import ./samples { log_of, on, record }
+
+fn only_station(logs: [StationLog]) -> Station {
+  [station] = from_logs(logs) else panic("the logs are of one station")
+  station
+}
+
+test "histories in separate files are combined, and stations are kept apart" {
+  stations = from_logs([
+    log_of("USUD", [record(:antenna, "A", "2001-01-01T00:00:00")]),
+    log_of("TSKB", [record(:receiver, "R", "2002-01-01T00:00:00")], "b.xml"),
+    log_of("TSKB", [record(:antenna, "A", "2001-01-01T00:00:00")], "c.xml"),
+  ])
+
+  expect stations.map(station => station.code) == ["TSKB", "USUD"]
+  expect stations[0].periods.map(period => period.records.size) == [1, 2]
+  expect stations.all(station => station.contradictions.is_empty())
+}
+
+test "a correction in a later file resolves an overlap" {
+  first = log_of("TSKB", [record(:antenna, "A", "2001-01-01"), record(:antenna, "B", "2005-01-01")])
+  expect only_station([first]).contradictions is [:overlap(a, b)]
+    and a.key.id == "A"
+    and b.key.id == "B"
+
+  var later = log_of("TSKB", [record(:antenna, "A", "2001-01-01", "2005-01-01")], "b.xml")
+  expect only_station([later, first]).contradictions is [:rival_versions(_), :overlap(_, _)]
+
+  later.statements[0].issued = on("2006-01-01")
+  expect only_station([later, first]).contradictions.is_empty()
+  expect only_station([later]).contradictions is [:no_original(_)]
+}
+
+test "a backwards record is reported, though no period has it" {
+  backwards = record(:mount, "B", "2005-01-02", "2005-01-01")
+  station = only_station([log_of("TSKB", [record(:mount, "A", "2001-01-01"), backwards])])
+  expect station.contradictions == [:backwards(backwards)]
+}
+
+test "logs that disagree keep both positions, and are shown in UTC if their offsets differ" {
+  here = StationLog {
+    ..log_of("TSKB", []),
+    offset: 540,
+    position: Position { latitude: 36.0, longitude: 140.0 },
+  }
+
+  there = StationLog {
+    ..log_of("TSKB", []),
+    offset: 480,
+    position: Position { latitude: 35.0, longitude: 140.0 },
+  }
+
+  agreed = only_station([here, here])
+  expect agreed.positions.size == 1 and agreed.contradictions.is_empty() and agreed.offset == 540
+
+  disputed = only_station([here, there])
+  expect disputed.positions.size == 2 and disputed.offset == 0
+  expect disputed.contradictions is [:rival_positions(_)]
+}
+
+table When   | text: Str {
+  first_day  | "2010-01-01"
+  midnight   | "2010-01-02T00:00:00"
+  second_day | "2010-01-02"
+  noon       | "2010-01-02T12:00:00"
+  third_day  | "2010-01-03"
+}
+
+type Stays = List<(Kind, When, When?)> where it.size <= 6
+
+test "every record stays visible, and the timeline and the list agree on conflicts" (stays: Stays) {
+  var records = List<Record>()
+  for at, (kind, installed, removed) in stays {
+    records.push(record(kind, "{at}", installed.text, removed?.text))
+  }
+
+  station = only_station([log_of("TSKB", records)])
+  for each in records {
+    is_on_timeline = station.periods.any(period => period.records.has(each))
+    expect is_on_timeline != station.contradictions.has(:backwards(each))
+  }
+
+  for kind in Kind.all {
+    is_listed = station.contradictions.any(each => each is :overlap(a, _) and a.key.kind == kind)
+    expect is_listed == station.periods.any(period => period.status(kind) is :conflict)
+  }
+}
