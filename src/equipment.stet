@@ -63,6 +63,10 @@ pub data EntryKey { kind: Kind, id: Text }
 
 pub data Source { file: Text, line: Int }
 
+pub Source is Shown {
+  fn text(self) -> Text { "{@file}:{@line}" }
+}
+
 // An entry as it was first written, or a correction, which restates or withdraws it.
 pub data Statement {
   key: EntryKey,

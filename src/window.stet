@@ -62,3 +62,11 @@ pub fn not_a_time(text: Str) -> Text {
 pub fn moment_text(moment: Moment, offset: time.Offset) -> Text {
   time.Timestamp.of(moment).format_with_offset(offset)
 }
+
+// Writes an instant or a date at `offset`. Another place's day is written as START/END.
+pub fn Window.text_at(self, offset: time.Offset) -> Text {
+  start = moment_text(@first, offset)
+  if @first == @last { return start }
+  if start.contains("T00:00:00") { return start.replace("T00:00:00", "") }
+  "{start}/{moment_text(@end(), offset)}"
+}

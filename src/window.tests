@@ -46,3 +46,12 @@ test "a day isn't before an instant within it" {
   expect not in_japan("2011-03-11").is_before(in_japan("2011-03-11T23:00:00"))
   expect in_japan("2011-03-11").is_before(in_japan("2011-03-12"))
 }
+
+fn shown_in_japan(text: Str) -> Text { in_japan(text).text_at(japan) }
+
+test shown_in_japan {
+  "2011-03-11"          => "2011-03-11+09:00"
+  "2011-03-11T00:00:00" => "2011-03-11T00:00:00+09:00"
+  "2011-03-11Z"         => "2011-03-11T09:00:00+09:00/2011-03-12T09:00:00+09:00"
+  "9999-12-31"          => "9999-12-31+09:00"
+}

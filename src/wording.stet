@@ -1,0 +1,62 @@
+// Puts records and contradictions in words.
+import time
+import ./contradictions { Contradiction }
+import ./equipment { EntryKey, Installation, Kind, Record, Source, Statement }
+
+pub fn entry(key: EntryKey) -> Text { "{key.kind} {key.id}" }
+
+pub fn equipment(record: Record) -> Text {
+  origin = if record.is_correction { ", corrected" } else { "" }
+  "{hardware(record.installation, record.key.kind)} [{record.key.id}{origin}]"
+}
+
+fn hardware(installation: Installation, kind: Kind) -> Text {
+  var text = installation.equipment.model
+  if installation.equipment.serial is some(serial) { text.add(", serial {serial}") }
+  if installation.equipment.detail is some(detail) { text.add(", {kind.detail} {detail}") }
+  text
+}
+
+// Says what's wrong, in one line.
+pub fn problem(contradiction: Contradiction) -> Text {
+  match contradiction {
+    :rival_versions(rivals) =>
+      "{entry(rivals.key)} has versions that disagree, and none is the latest"
+    :no_original(orphan) => "{entry(orphan.key)} is corrected, but no log has the original"
+    :backwards(record) => "{entry(record.key)} isn't removed after it's installed"
+    :overlap(a, b) => "{entry(a.key)} and {entry(b.key)} are installed at the same time"
+    :rival_positions(_) => "the logs give different positions"
+  }
+}
+
+// What a log says at one place.
+pub data Evidence { source: Source, says: Text }
+
+pub fn evidence(contradiction: Contradiction, offset: time.Offset) -> List<Evidence> {
+  match contradiction {
+    :rival_versions(about) | :no_original(about) =>
+      about.versions.map(each => statement_evidence(each, offset))
+    :backwards(record) => [record_evidence(record, offset)]
+    :overlap(a, b) => [record_evidence(a, offset), record_evidence(b, offset)]
+    :rival_positions(stated) => stated.map(((position, source)) => Evidence {
+      source,
+      says: "latitude {position.latitude}, longitude {position.longitude}",
+    })
+  }
+}
+
+fn statement_evidence(statement: Statement, offset: time.Offset) -> Evidence {
+  var says =
+    statement.installation.map(each => stay(each, statement.key.kind, offset)) else "withdrawn"
+  if statement.issued is some(issued) { says.add(" (correction of {issued.text_at(offset)})") }
+  Evidence { source: statement.source, says }
+}
+
+fn record_evidence(record: Record, offset: time.Offset) -> Evidence {
+  Evidence { source: record.source, says: stay(record.installation, record.key.kind, offset) }
+}
+
+fn stay(installation: Installation, kind: Kind, offset: time.Offset) -> Text {
+  removal = installation.removed.map(each => "removed {each.text_at(offset)}") else "not removed"
+  "{hardware(installation, kind)}, installed {installation.installed.text_at(offset)}, {removal}"
+}
