@@ -1,0 +1,24 @@
+import ./samples { on }
+
+test "columns are found by name, and times are in UTC unless they say otherwise" {
+  text = "\u{feff}Time, station,up_mm,source\r\n2011-03-11, tskb ,-4.5,x\r\n\r\n2011-03-11T14:46:18+09:00,0627,,y\r\n"
+  expect parse(text) == [
+    Jump { station: "TSKB", time: "2011-03-11", window: on("2011-03-11Z"), up_mm: -4.5 },
+    Jump { station: "0627", time: "2011-03-11T14:46:18+09:00", window: on("2011-03-11T05:46:18Z") },
+  ]
+}
+
+fn refusal(text: Str) -> Text {
+  _ = parse(text) catch e { return "{e.line}: {e.message}" }
+  "accepted"
+}
+
+test refusal {
+  "station,time"                         => "accepted"
+  ""                                     => "1: the first row must name the columns station and time"
+  "TSKB,2011-03-11"                      => "1: the first row must name the columns station and time"
+  "station,time\n ,2011-03-11"           => "2: the station is missing"
+  "station,time\nA,2011-03-11\n\nA,2011.19\nA,2011-03-11\n" => "4: expected a date or a time, such as 2011-03-11 or 2011-03-11T14:46:18, not '2011.19'"
+  "station,time\nA"                      => "2: a row has a different number of cells than the header"
+  "station,time,up_mm\nA,2011-03-11,NaN" => "2: up_mm must be a number"
+}
