@@ -3,3 +3,16 @@
 pub type Latitude = F64 where -90.0 <= it <= 90.0
 pub type Longitude = F64 where -180.0 <= it <= 180.0
 pub data Position { latitude: Latitude, longitude: Longitude }
+
+const earth_radius_km = 6371.0
+
+// Returns the great-circle distance on a sphere, which is within 0.6% of the Earth's.
+pub fn Position.km_to(self, other: Position) -> F64 {
+  north = ((other.latitude - @latitude).to_radians() / 2.0).sin()
+  east = ((other.longitude - @longitude).to_radians() / 2.0).sin()
+  narrowing = @latitude.to_radians().cos() * other.latitude.to_radians().cos()
+  haversine = north * north + narrowing * east * east
+
+  // Rounding can take this just past 1 at opposite ends of the Earth.
+  2.0 * earth_radius_km * min(haversine, 1.0).sqrt().asin()
+}

@@ -1,5 +1,6 @@
 // Short ways for tests to write what a log says.
 import ./equipment { EntryKey, Equipment, Installation, Kind, Record, Source, Statement }
+import ./position { Latitude, Position }
 import ./station_log { StationLog }
 import ./window { Window }
 
@@ -34,4 +35,9 @@ pub fn log_of(station: Str, records: [Record], file: Str = "a.xml") -> StationLo
   })
 
   StationLog { station, source, offset: 0, statements }
+}
+
+// Places a log on the 140th meridian, where a tenth of a degree is 11 km.
+pub fn placed(log: StationLog, latitude: Latitude) -> StationLog {
+  StationLog { ..log, position: Position { latitude, longitude: 140.0 } }
 }
