@@ -40,3 +40,10 @@ fn overlap(a: Record, b: Record) -> Bool {
     and not b.installation.is_backwards()
     and a.installation.clashes_with(b.installation)
 }
+
+// Returns whether any contradiction involves `record`, which is one of `records`.
+pub fn involve(record: Record, records: [Record]) -> Bool {
+  record.is_disputed
+    or record.installation.is_backwards()
+    or records.any(other => overlap(record, other))
+}
