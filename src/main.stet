@@ -1,19 +1,29 @@
-// station-history LOG...
+// station-history [--jumps FILE] LOG...
 //
 // Reads the files, and prints the report. The other modules have the rules.
 import cli
 import io
 import system
+import ./jump_list { Jump }
+import ./labels { Tolerance }
+import ./network { Network, Radius }
 import ./station
 import ./station_log { StationLog }
 import ./text_report
 
-// Builds equipment timelines from stations' XML logs.
-data Options { logs: LogFiles }
+// Builds equipment timelines from stations' XML logs, and labels jumps in their positions.
+data Options {
+  logs: LogFiles,
+  jumps: cli.File?,          // a CSV list of jumps, with the columns station and time
+  within: Tolerance = 24h,   // how far apart two events can be and still coincide
+  radius_km: Radius = 50.0,  // how far apart neighbors can be
+}
 
 type LogFiles = List<cli.File> where it.size > 0, "name at least one log"
 
-Options is cli.Cli { logs as "LOG" }
+Options is cli.Cli {
+  logs as "LOG", jumps as "--jumps FILE", within as "--within TIME", radius_km as "--radius-km KM"
+}
 
 data BadInput { message: Text }
 
@@ -24,10 +34,24 @@ fn read_log(file: cli.File) -> StationLog {
   }
 }
 
+fn read_jumps(file: cli.File) -> List<Jump> {
+  text = io.read_text(file.path()) catch e { fail BadInput { message: e.unquoted() } }
+  jump_list.parse(text) catch e {
+    fail BadInput { message: "{file.text()}:{e.line}: {e.message}" }
+  }
+}
+
 // One bad file stops the run, since the log that was skipped might hold a correction.
 fn report(options: Options) -> Text {
   stations = station.from_logs(options.logs.map(file => read_log(file)))
-  text_report.write(stations)
+  jumps = options.jumps.map(
+    file => labels.label_all(
+      read_jumps(file),
+      Network.new(stations, options.radius_km),
+      options.within,
+    )
+  )
+  text_report.write(stations, jumps)
 }
 
 fn complain(exit_code: u8, message: Str) -> u8 {

@@ -3,11 +3,13 @@ import server/scenarios { CommandResult, run_command, start_command, write_file 
 
 const hill: [u8] = embed "../examples/hill.xml"
 const lake: [u8] = embed "../examples/lake.xml"
+const jumps: [u8] = embed "../examples/jumps.csv"
 
 fn with_tool(scene: fn()) {
   scenarios.run(main, autostart: false, () => {
     write_file("hill.xml", hill)
     write_file("lake.xml", lake)
+    write_file("jumps.csv", jumps)
     scene()
   })
 }
@@ -53,6 +55,54 @@ test "each kind of contradiction is shown with its evidence" with scenarios {
           x.xml:1: latitude 35.5, longitude 140.33
 
       """
+  })
+}
+
+// Returns the label of each jump in the example.
+fn labels_with(options: Str) -> Text {
+  output = run_command("hill.xml lake.xml --jumps jumps.csv {options}".trim()).stdout
+  (_, some(listed)) = output.cut_text("Jumps: 5\n") else panic("the report lists the jumps")
+  headings = listed.lines().filter(line => not line.starts_with("    "))
+  headings.filter_map(line => line.words().last()).join(" ")
+}
+
+test "the options set what's near in time and in space" with scenarios {
+  with_tool(() => {
+    expect labels_with("") == "maintenance unexplained shared shared possible_maintenance"
+    expect labels_with("--within 0s")
+      == "unexplained unexplained shared shared possible_maintenance"
+    expect labels_with("--radius-km 10")
+      == "possible_maintenance unexplained possible_maintenance unexplained possible_maintenance"
+    expect run_command(
+      "hill.xml {each("--within=-1h", "--radius-km 0", "--radius-km NaN")}"
+    ).exit_code == 2
+  })
+}
+
+test "a jump at a station with no log is reported, and casts doubt on maintenance" with scenarios {
+  with_tool(() => {
+    write_file("x.csv", "station,time\nhill,2003-06-12\nCAPE,2003-06-12\n")
+    (_, listed) = run_command("hill.xml lake.xml --jumps x.csv").stdout.cut_text("Jumps: 2\n")
+    expect listed == """
+        HILL 2003-06-12: possible_maintenance
+          antenna removed 2003-06-12+09:00: TRM23903.00, serial 0220 [a1, corrected]
+          antenna installed 2003-06-12+09:00: TRM29659.00, serial 0417, radome GSI [a2]
+          jumped at an unknown distance: CAPE
+          neighbors stayed still: LAKE
+        CAPE 2003-06-12: incomplete_log
+          the station has no log
+          jumped at an unknown distance: HILL
+          no neighbor is known to have been running
+
+      """
+  })
+}
+
+test "a bad list of jumps stops the run" with scenarios {
+  with_tool(() => {
+    write_file("x.csv", "station,time\n,2003-06-12\n")
+    expect run_command("hill.xml --jumps x.csv") == refused("x.csv:2: the station is missing")
+    expect run_command("hill.xml --jumps y.csv") == refused("y.csv: no such file or folder")
   })
 }
 

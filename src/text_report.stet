@@ -1,12 +1,15 @@
 // The report for people to read.
 import printf
+import time
 import ./equipment { Kind }
+import ./jump_list { Jump }
+import ./labels { LabeledJump }
 import ./station { Station }
 import ./timeline { Period }
 import ./window { moment_text }
 import ./wording
 
-pub fn write(stations: [Station]) -> Text {
+pub fn write(stations: [Station], jumps: List<LabeledJump>?) -> Text {
   var lines = List<Text>()
   for station in stations {
     lines.push("Timeline of {station.code}")
@@ -16,6 +19,13 @@ pub fn write(stations: [Station]) -> Text {
   }
 
   lines.append(contradiction_lines(stations))
+  if jumps is some(labeled) {
+    offsets = Map.of(stations, station => (station.code, station.offset))
+    lines.append(["", "Jumps: {labeled.size}"])
+    for each in labeled {
+      lines.append(jump_lines(each, offsets.get(each.jump.station)))
+    }
+  }
 
   // A line break or an escape in a log mustn't be able to forge a line of the report.
   lines.map(line => printf.replace_control_chars(line) + "\n").join("")
@@ -48,4 +58,39 @@ fn contradiction_lines(stations: [Station]) -> List<Text> {
   }
 
   lines
+}
+
+// `offset` is none if the jump's station has no log.
+fn jump_lines(labeled: LabeledJump, offset: time.Offset?) -> List<Text> {
+  evidence = labeled.evidence
+  var lines: List<Text> = ["  {jump_text(labeled.jump)}: {labeled.label}"]
+  if offset is some(local) {
+    for change in evidence.changes {
+      doubt = if change.is_doubtful { ", in a contradicted record" } else { "" }
+      what = "{change.record.key.kind} {change.action} {change.window.text_at(local)}"
+      lines.push("    {what}{doubt}: {wording.equipment(change.record)}")
+    }
+  } else {
+    lines.push("    the station has no log")
+  }
+
+  for jump in evidence.neighbor_jumps { lines.push("    neighbor jumped: {jump_text(jump)}") }
+  if not evidence.unplaced_jumps.is_empty() {
+    codes = Set.of(evidence.unplaced_jumps.map(jump => jump.station)).keys()
+    lines.push("    jumped at an unknown distance: {codes.join(", ")}")
+  }
+
+  if not evidence.still_neighbors.is_empty() {
+    lines.push("    neighbors stayed still: {evidence.still_neighbors.join(", ")}")
+  } else if evidence.neighbor_jumps.is_empty() {
+    lines.push("    no neighbor is known to have been running")
+  }
+
+  lines
+}
+
+fn jump_text(jump: Jump) -> Text {
+  axes = [("east", jump.east_mm), ("north", jump.north_mm), ("up", jump.up_mm)]
+  sizes = axes.filter_map(((axis, mm)) => "{axis} {try mm} mm")
+  "{jump.station} {jump.time}" + if sizes.is_empty() { "" } else { " ({sizes.join(", ")})" }
 }

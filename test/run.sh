@@ -4,7 +4,7 @@ set -eu
 project=$(cd "$(dirname "$0")/.." && pwd)
 cp -R "$project/examples" .
 
-"$PROGRAM" examples/*.xml > report.txt
+"$PROGRAM" examples/*.xml --jumps examples/jumps.csv > report.txt
 diff "$project/test/expected/report.txt" report.txt
 
 code=0
