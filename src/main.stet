@@ -1,9 +1,10 @@
-// station-history [--jumps FILE] LOG...
+// station-history [--jumps FILE] [--json] LOG...
 //
 // Reads the files, and prints the report. The other modules have the rules.
 import cli
 import io
 import system
+import ./json_report
 import ./jump_list { Jump }
 import ./labels { Tolerance }
 import ./network { Network, Radius }
@@ -17,6 +18,7 @@ data Options {
   jumps: cli.File?,          // a CSV list of jumps, with the columns station and time
   within: Tolerance = 24h,   // how far apart two events can be and still coincide
   radius_km: Radius = 50.0,  // how far apart neighbors can be
+  json: Bool,                // print JSON in place of text
 }
 
 type LogFiles = List<cli.File> where it.size > 0, "name at least one log"
@@ -51,7 +53,7 @@ fn report(options: Options) -> Text {
       options.within,
     )
   )
-  text_report.write(stations, jumps)
+  if options.json { json_report.write(stations, jumps) } else { text_report.write(stations, jumps) }
 }
 
 fn complain(exit_code: u8, message: Str) -> u8 {

@@ -1,4 +1,5 @@
 // These tests run the real main, with the real Go parser, on a simulated machine.
+import json
 import server/scenarios { CommandResult, run_command, start_command, write_file }
 
 const hill: [u8] = embed "../examples/hill.xml"
@@ -95,6 +96,23 @@ test "a jump at a station with no log is reported, and casts doubt on maintenanc
           no neighbor is known to have been running
 
       """
+  })
+}
+
+test "--json gives the same findings, with times in UTC" with scenarios {
+  with_tool(() => {
+    report = json.parse(run_command("hill.xml lake.xml --jumps jumps.csv --json").stdout)
+    swap_day = report.at("stations").item(0).at("periods").item(1)
+    expect swap_day.at("start").text() == "2003-06-11T15:00:00Z"
+    expect swap_day.at("end").text() == "2003-06-12T15:00:00Z"
+    expect swap_day.at("antenna").at("status").text() == "uncertain"
+    expect swap_day.at("antenna").at("records").item(1).at("radome").text() == "GSI"
+    expect report.at("stations").item(1).at("contradictions").items().count() == 1
+
+    labeled = report.at("jumps").items().list()
+    expect labeled.map(each => each.at("label").text()).join(" ") == labels_with("")
+    expect labeled[0].at("changes").item(0).at("latest").text() == "2003-06-12T14:59:59.999999Z"
+    expect labeled[2].at("neighbor_jumps").item(0).at("up_mm").float() == -131.0
   })
 }
 

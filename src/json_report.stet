@@ -1,0 +1,135 @@
+// The report for programs to read. Its times are in UTC.
+import json { Json }
+import time
+import ./changes { Action, Change }
+import ./equipment { Kind, Record }
+import ./jump_list { Jump }
+import ./labels { Label, LabeledJump }
+import ./station { Station }
+import ./timeline { Period, Status }
+import ./wording
+
+data Report { stations: List<StationView>, jumps: List<LabeledView>? }
+Report is Json
+
+data StationView { station: Text, periods: List<PeriodView>, contradictions: List<ProblemView> }
+
+data PeriodView {
+  start: time.Timestamp,
+  end: time.Timestamp?,
+  antenna: SlotView,
+  receiver: SlotView,
+  mount: SlotView,
+}
+
+data SlotView { status: Status, records: List<RecordView> }
+
+data RecordView {
+  id: Text,
+  model: Text,
+  serial: Text?,
+  radome: Text?,
+  firmware: Text?,
+  height: Text?,
+  corrected: Bool,
+  source: Text,
+}
+
+data ProblemView { problem: Text, evidence: List<EvidenceView> }
+data EvidenceView { source: Text, says: Text }
+
+data LabeledView {
+  jump: JumpView,
+  label: Label,
+  changes: List<ChangeView>,
+  neighbor_jumps: List<JumpView>,
+  unplaced_jumps: List<JumpView>,
+  still_neighbors: List<Text>,
+}
+
+data JumpView { station: Text, time: Text, east_mm: F64?, north_mm: F64?, up_mm: F64? }
+
+data ChangeView {
+  kind: Kind,
+  action: Action,
+  earliest: time.Timestamp,
+  latest: time.Timestamp,
+  contradicted: Bool,
+  record: RecordView,
+}
+
+pub fn write(stations: [Station], jumps: List<LabeledJump>?) -> Text {
+  report = Report {
+    stations: stations.map(station_view),
+    jumps: jumps.map(labeled => labeled.map(labeled_view)),
+  }
+
+  json.encode(report) + "\n"
+}
+
+fn station_view(station: Station) -> StationView {
+  StationView {
+    station: station.code,
+    periods: station.periods.map(period_view),
+    contradictions: station.contradictions.map(contradiction => ProblemView {
+      problem: wording.problem(contradiction),
+      evidence: wording.evidence(contradiction, 0)
+        .map(each => EvidenceView { source: "{each.source}", says: each.says }),
+    }),
+  }
+}
+
+fn period_view(period: Period) -> PeriodView {
+  PeriodView {
+    start: time.Timestamp.of(period.start),
+    end: period.end.map(end => time.Timestamp.of(end)),
+    antenna: slot_view(period, :antenna),
+    receiver: slot_view(period, :receiver),
+    mount: slot_view(period, :mount),
+  }
+}
+
+fn slot_view(period: Period, kind: Kind) -> SlotView {
+  SlotView { status: period.status(kind), records: period.records_of(kind).map(record_view) }
+}
+
+fn record_view(record: Record) -> RecordView {
+  equipment = record.installation.equipment
+  RecordView {
+    id: record.key.id,
+    model: equipment.model,
+    serial: equipment.serial,
+    radome: if record.key.kind is :antenna { equipment.detail } else { none },
+    firmware: if record.key.kind is :receiver { equipment.detail } else { none },
+    height: if record.key.kind is :mount { equipment.detail } else { none },
+    corrected: record.is_correction,
+    source: "{record.source}",
+  }
+}
+
+fn labeled_view(labeled: LabeledJump) -> LabeledView {
+  LabeledView {
+    jump: jump_view(labeled.jump),
+    label: labeled.label,
+    changes: labeled.evidence.changes.map(change_view),
+    neighbor_jumps: labeled.evidence.neighbor_jumps.map(jump_view),
+    unplaced_jumps: labeled.evidence.unplaced_jumps.map(jump_view),
+    still_neighbors: labeled.evidence.still_neighbors,
+  }
+}
+
+fn jump_view(jump: Jump) -> JumpView {
+  Jump { station, time, east_mm, north_mm, up_mm, .. } = jump
+  JumpView { station, time, east_mm, north_mm, up_mm }
+}
+
+fn change_view(change: Change) -> ChangeView {
+  ChangeView {
+    kind: change.record.key.kind,
+    action: change.action,
+    earliest: time.Timestamp.of(change.window.first),
+    latest: time.Timestamp.of(change.window.last),
+    contradicted: change.is_doubtful,
+    record: record_view(change.record),
+  }
+}
