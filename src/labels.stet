@@ -64,12 +64,20 @@ fn coinciding(jump: Jump, by_time: [Jump], tolerance: Tolerance) -> List<Jump> {
 }
 
 fn evidence_for(jump: Jump, others: [Jump], network: Network, tolerance: Tolerance) -> Evidence {
-  neighbor_jumps = others.filter(other => network.proximity(jump.station, other.station) is :near)
+  claim result.neighbor_jumps.is_empty()
+    == every other in others { network.proximity(jump.station, other.station) is not :near }
+  claim result.unplaced_jumps.is_empty() == every other in others {
+    network.proximity(jump.station, other.station) is not :unknown
+  }
+
+  // After a large earthquake most of the others are far away, so those are only measured once.
+  in_reach = others.filter(other => network.proximity(jump.station, other.station) is not :far)
+  neighbor_jumps = in_reach.filter(other => network.proximity(jump.station, other.station) is :near)
   station = network.station(jump.station)
   Evidence {
     changes: station.map(each => changes.near(each.records, jump.window, tolerance)) else [],
     is_equipment_known: station is some(each) and changes.is_fully_known(each, jump.window.first),
-    unplaced_jumps: others.filter(
+    unplaced_jumps: in_reach.filter(
       other => network.proximity(jump.station, other.station) is :unknown
     ),
     still_neighbors: network.neighbors_where(

@@ -50,7 +50,8 @@ fn codes_near(station: Station, stations: [Station], radius_km: Radius) -> List<
 }
 
 fn between(ours: [Position], theirs: [Position], radius_km: Radius) -> Proximity {
-  if ours.is_empty() or theirs.is_empty() { return :unknown }
-  if ours.all(a => theirs.all(b => a.km_to(b) <= radius_km)) { return :near }
-  if ours.all(a => theirs.all(b => a.km_to(b) > radius_km)) { :far } else { :unknown }
+  pairs_within = ours.sum(a => theirs.count(b => a.km_to(b) <= radius_km))
+  pairs = ours.size * theirs.size
+  if pairs == 0 { return :unknown }
+  if pairs_within == pairs { :near } else if pairs_within == 0 { :far } else { :unknown }
 }
