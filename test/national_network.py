@@ -1,0 +1,72 @@
+#!/usr/bin/env python3
+# Runs the built program, $PROGRAM, on a network the size of Japan's: 1,300 stations, 30 years of
+# logs and some 80,000 jumps. Each jump is planted so that its label is known beforehand.
+import json
+import os
+import subprocess
+from datetime import date, timedelta
+
+ROWS, COLUMNS = 52, 25
+CHANGES = 10  # for each kind of equipment, at each station
+
+# Every station feels these. Half fall on a day when some stations had their antennas swapped.
+QUAKE_DAYS = [1000 * count + delay for count in range(1, 11) for delay in (5 * count, 800)]
+
+
+def day(number):
+    return date(1996, 1, 1) + timedelta(days=number)
+
+
+def history(kind, days):
+    entries = []
+    for at, installed in enumerate(days):
+        removed = day(days[at + 1]) if at + 1 < len(days) else ""
+        entries.append(
+            f'<{kind} id="{at}"><model>M{at}</model>'
+            f"<installed>{day(installed)}</installed><removed>{removed}</removed></{kind}>"
+        )
+    return f"<{kind}s>{''.join(entries)}</{kind}s>"
+
+
+files, jumps = [], []
+for row in range(ROWS):
+    for column in range(COLUMNS):
+        code = f"S{row:02}{column:02}"
+
+        # Stations are about 20 km apart, so those that share a turn are over 50 km apart. Turns are
+        # five days apart, and each 1,000 days has a round of them for each kind of event.
+        turn = 5 * (row % 5 * 5 + column % 5)
+        rounds = [1000 * count + turn for count in range(1, CHANGES + 1)]
+        histories = ""
+        for kind, delay in [("antenna", 0), ("receiver", 200), ("mount", 400)]:
+            days = [start + delay for start in rounds]
+            histories += history(kind, [0] + days)
+            jumps += [(code, each, "maintenance") for each in days]
+        jumps += [(code, start + 600, "unexplained") for start in rounds]
+        jumps += [(code, each, "shared") for each in QUAKE_DAYS]
+
+        files.append(f"{code}.xml")
+        with open(files[-1], "w") as log:
+            log.write(
+                f'<stationLog station="{code}" utcOffset="+09:00">'
+                f'<position latitude="{31 + row * 0.18:.2f}" longitude="{135 + column * 0.22:.2f}"/>'
+                f"{histories}</stationLog>"
+            )
+
+with open("jumps.csv", "w") as listed:
+    listed.write("station,time\n")
+    listed.writelines(f"{code},{day(when)}\n" for code, when, _ in jumps)
+
+command = [os.environ["PROGRAM"], "--json", "--jumps", "jumps.csv", *files]
+report = json.loads(subprocess.run(command, check=True, stdout=subprocess.PIPE).stdout)
+
+assert len(report["stations"]) == ROWS * COLUMNS
+for station in report["stations"]:
+    periods = station["periods"]
+    assert len(periods) == 2 * (3 * CHANGES + 1) and not station["contradictions"], station
+    assert all(a["start"] < a["end"] == b["start"] for a, b in zip(periods, periods[1:])), station
+
+assert len(report["jumps"]) == len(jumps)
+for (code, when, planted), labeled in zip(jumps, report["jumps"]):
+    assert labeled["jump"] == {"station": code, "time": str(day(when))}, labeled
+    assert labeled["label"] == ("shared" if when in QUAKE_DAYS else planted), labeled
