@@ -20,3 +20,23 @@
 4. A change recorded only by date may have happened at any time in that day.
 5. A jump shared with a neighboring station is never dismissed as maintenance.
 6. A later correction replaces what it corrects, whatever order the files come in.
+
+## Other rules
+- One unreadable or malformed file stops the run, with no report. It might have held a correction.
+- Station codes ignore ASCII case. Entry ids don't.
+- A later log doesn't replace an earlier one. Only a correction does, so an entry that's the same in
+  both counts once, and one that differs is a contradiction.
+- Corrections that may have been issued at the same time, such as on one day, both stand.
+- A disputed entry, or a correction with no original, is a `conflict` for as long as it may be installed.
+- An entry that isn't removed after it's installed is in no period. It's listed as a contradiction,
+  and its dates alone can make a jump `possible_maintenance`, but not `maintenance`.
+- Two entries overlap only if no reading of their dates avoids it, so a swap on one date doesn't.
+- Putting the same equipment back under a new id starts a period, and counts as maintenance.
+- A timeline starts at the first installation. After the last removal, it goes on as a gap.
+- Timelines are shown at the offset of the station's logs, or in UTC if those differ. A boundary
+  outside the years 0 to 9999 in UTC is shown as the nearest time within them.
+- A neighbor was running if an undisputed antenna and receiver were surely there for all of the
+  jump's day, or at its instant.
+- A station is at an unknown distance if either has no log or no position, or if their logs give
+  positions both inside and outside the radius. Distances are on a sphere.
+- Jumps are reported in the order given, repeats included. Other columns in their list are ignored.
