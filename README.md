@@ -72,8 +72,8 @@ These are proved for every input:
 - At every moment, a period lists exactly the records that may hold then. So no gap is filled, and no
   record is dropped in favor of another. Equipment is only `known` if it's the one candidate and is
   surely there, and two of a kind that are both surely there are a `conflict`.
-- A date covers every moment of its local day. Two events count as coinciding whenever any reading of
-  their dates brings them within the tolerance.
+- A date covers every moment of its local day. Two events count as coinciding exactly when some reading
+  of their dates brings them within the tolerance.
 - Every jump gets a label, which is `shared` exactly when a neighbor's jump coincides with it. It's
   never `maintenance` if a coinciding jump is at any other station that isn't known to be far away.
   Working out which stations are near or far is only tested.

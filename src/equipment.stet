@@ -19,6 +19,10 @@ pub fn Installation.may_be_there(self, moment: Moment) -> Bool {
     if @installed.has(put_in) and put_in <= moment and @removed_after(moment, taken_out) { result }
   }
 
+  // It's never there before the time or day of its installation, or after that of its removal.
+  claim if result { @installed.first <= moment }
+  claim if result and @removed is some(removed) { moment <= removed.last }
+
   if @removed is some(removed) and removed.end() <= moment { return false }
   @installed.first <= moment
 }

@@ -33,6 +33,18 @@ pub fn Window.is_near(self, other: Window, tolerance: Duration) -> Bool {
     if @has(mine) and other.has(theirs) and (mine - theirs).abs() <= tolerance { result }
   }
 
+  // If it says so, there's a reading of the two that brings them that close.
+  claim if result and tolerance >= 0s {
+    any mine: Moment, theirs: Moment {
+      @has(mine) and other.has(theirs) and (mine - theirs).abs() <= tolerance
+    }
+  }
+
+  // These are the closest two readings.
+  spec mine = min(max(@first, other.first), @last)
+  spec theirs = min(max(@first, other.first), other.last)
+  prove @has(mine) and other.has(theirs)
+
   other.first - @last <= tolerance and @first - other.last <= tolerance
 }
 
