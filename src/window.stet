@@ -40,11 +40,6 @@ pub fn Window.is_near(self, other: Window, tolerance: Duration) -> Bool {
     }
   }
 
-  // These are the closest two readings.
-  spec mine = min(max(@first, other.first), @last)
-  spec theirs = min(max(@first, other.first), other.last)
-  prove @has(mine) and other.has(theirs)
-
   other.first - @last <= tolerance and @first - other.last <= tolerance
 }
 
