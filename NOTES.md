@@ -30,7 +30,8 @@
 - A disputed entry, or a correction with no original, is a `conflict` for as long as it may be installed.
 - An entry that isn't removed after it's installed is in no period. It's listed as a contradiction,
   and its dates alone can make a jump `possible_maintenance`, but not `maintenance`.
-- Two entries overlap only if no reading of their dates avoids it, so a swap on one date doesn't.
+- Two entries overlap only if no reading of their dates avoids it, so a swap on one date doesn't. A
+  reading has to put each entry's removal after its installation. Entries are compared two at a time.
 - Putting the same equipment back under a new id starts a period, and counts as maintenance.
 - A timeline starts at the first installation. After the last removal, it goes on as a gap.
 - Timelines are shown at the offset of the station's logs, or in UTC if those differ. A boundary

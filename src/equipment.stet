@@ -41,6 +41,11 @@ pub fn Installation.is_surely_there(self, moment: Moment) -> Bool {
     }
   }
 
+  // It's surely there from the end of its installation's time or day to the start of its removal's.
+  claim if @installed.last < moment or @installed == Window.at(moment) {
+    result or (@removed is some(removed) and removed.first <= moment)
+  }
+
   if @removed is some(removed) and removed.first <= moment { return false }
   @installed.end() <= moment
 }
@@ -50,16 +55,66 @@ spec fn Installation.removed_after(self, moment: Moment, taken_out: Moment) -> B
   removed.has(taken_out) and moment < taken_out
 }
 
+// One way to read a stay's dates: its first moment, and the first at which it was gone. That's the
+// next midnight for a removal at the very end of its day.
+data Reading { put_in: Moment, gone: Moment? }
+
+spec fn Installation.allows(self, reading: Reading) -> Bool {
+  @installed.has(reading.put_in) and match (@removed, reading.gone) {
+    (some(removed), some(gone)) => reading.put_in < gone and removed.first <= gone <= removed.end()
+    (none, none) => true
+    else => false
+  }
+}
+
+spec fn Installation.can_be_read_before(self, other: Installation) -> Bool {
+  any mine: Reading, theirs: Reading {
+    @allows(mine) and other.allows(theirs) and mine.gone is some(gone) and gone <= theirs.put_in
+  }
+}
+
 // Returns whether it was removed no later than it was installed, so that it covers no time.
-pub fn Installation.is_backwards(self) -> Bool { not @may_be_there(@installed.first) }
+pub fn Installation.is_backwards(self) -> Bool {
+  claim result == every moment: Moment { not @may_be_there(moment) }
+  claim every reading: Reading { not (result and @allows(reading)) }
+  claim result or @allows(Reading { put_in: @installed.first, gone: @removed?.end() })
+
+  not @may_be_there(@installed.first)
+}
 
 // Returns whether the two overlap however their dates are read. A swap on one day doesn't.
 pub fn Installation.clashes_with(self, other: Installation) -> Bool {
+  claim if not @is_backwards() and not other.is_backwards() {
+    result == not (@can_be_read_before(other) or other.can_be_read_before(self))
+  }
+
+  // Two that are both surely there at some moment clash, and two that clash share some moment.
+  claim every moment: Moment {
+    if @is_surely_there(moment) and other.is_surely_there(moment) { result }
+  }
+
+  spec later_start = max(@installed.first, other.installed.first)
+  claim if result and not @is_backwards() and not other.is_backwards() {
+    @may_be_there(later_start) and other.may_be_there(later_start)
+  }
+
   not @may_precede(other) and not other.may_precede(self)
 }
 
 fn Installation.may_precede(self, other: Installation) -> Bool {
-  @removed is some(removed) and removed.first <= other.installed.last
+  claim if not @is_backwards() and not other.is_backwards() { result == @can_be_read_before(other) }
+
+  // Nothing is removed until after it's installed, which can rule out part of a date's day.
+  removed = @removed else return false
+  earliest_out = max(removed.first, @installed.first + 1us)
+  var latest_in = other.installed.last
+  if other.removed is some(removal) { latest_in = min(latest_in, removal.end() - 1us) }
+
+  // These are the readings that leave the most room between the two.
+  prove @is_backwards() or @allows(Reading { put_in: @installed.first, gone: earliest_out })
+  prove other.is_backwards()
+    or other.allows(Reading { put_in: latest_in, gone: other.removed?.end() })
+  earliest_out <= latest_in
 }
 
 // The name by which a correction refers to an entry.

@@ -32,6 +32,12 @@ test "a correction in a later file resolves an overlap" {
   expect only_station([later]).contradictions is [:no_original(_)]
 }
 
+test "a stay from noon until some time that day overlaps one that began in the morning" {
+  morning = record(:antenna, "A", "2010-01-02T06:00:00")
+  noon = record(:antenna, "B", "2010-01-02T12:00:00", "2010-01-02")
+  expect only_station([log_of("TSKB", [morning, noon])]).contradictions == [:overlap(morning, noon)]
+}
+
 test "a backwards record is reported, though no period has it" {
   backwards = record(:mount, "B", "2005-01-02", "2005-01-01")
   station = only_station([log_of("TSKB", [record(:mount, "A", "2001-01-01"), backwards])])

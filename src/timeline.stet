@@ -44,6 +44,10 @@ pub fn Period.status(self, kind: Kind) -> Status {
 }
 
 fn has_clash(records: [Record]) -> Bool {
+  claim result == any i in 0..records.size, j in 0..i {
+    records[j].installation.clashes_with(records[i].installation)
+  }
+
   for at, record in records {
     if records[..at].any(other => other.installation.clashes_with(record.installation)) {
       return true

@@ -49,6 +49,15 @@ test "a one-day stay in the middle of another is a conflict" {
     == ["01-01T00 known A", "01-04T00 conflict A+B", "01-05T00 known A"]
 }
 
+test "a date can't be read so that a stay ends before it begins, to avoid a conflict" {
+  expect antennas([antenna("A", "01-04T06:00:00"), antenna("B", "01-04T12:00:00", "01-04")])
+    == ["01-04T06 known A", "01-04T12 conflict A+B", "01-05T00 known A"]
+  expect antennas([
+    antenna("A", new_year, "01-04T12:00:00"),
+    antenna("B", "01-04", "01-04T06:00:00"),
+  ]) == ["01-01T00 known A", "01-04T00 conflict A+B", "01-04T06 known A", "01-04T12 gap"]
+}
+
 test "a disputed record is a conflict even on its own" {
   expect antennas([Record { ..antenna("A", new_year), is_disputed: true }])
     == ["01-01T00 conflict A"]

@@ -21,6 +21,8 @@ pub spec fn Window.has(self, moment: Moment) -> Bool { @first <= moment <= @last
 
 // Returns the round time by which the event has surely happened: its instant, or the next midnight.
 pub fn Window.end(self) -> Moment {
+  claim result == if @first == @last { @first } else { @first + 24h }
+
   if @first == @last { @last } else { @last + 1us }
 }
 
