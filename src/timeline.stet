@@ -19,18 +19,29 @@ pub spec fn Period.has(self, moment: Moment) -> Bool {
 }
 
 pub fn Period.records_of(self, kind: Kind) -> List<Record> {
+  claim every record: Record {
+    result.has(record) == (@records.has(record) and record.key.kind == kind)
+  }
+
   @records.filter(record => record.key.kind == kind)
 }
 
 pub fn Period.status(self, kind: Kind) -> Status {
   claim (result is :gap) == @records.all(record => record.key.kind != kind)
 
-  // Equipment is only called known if it's surely there, undisputed, and has no rival.
-  claim if result is :known {
-    @records_of(kind) is [only]
+  // Equipment is called known exactly when it's surely there, undisputed, and has no rival.
+  claim (result is :known)
+    == (@records_of(kind) is [only]
       and only.installation.is_surely_there(@start)
-      and not only.is_disputed
-  }
+      and not only.is_disputed)
+
+  // It's a conflict exactly when a record is disputed, or two overlap however their dates are read.
+  claim (result is :conflict)
+    == (@records.any(record => record.key.kind == kind and record.is_disputed)
+      or two_clash(@records_of(kind)))
+
+  // A swap on one date is uncertain, whichever of the two is listed first.
+  claim if @records_of(kind) is [a, b] and (is_swap(a, b) or is_swap(b, a)) { result is :uncertain }
 
   // Two of a kind that are both surely there are a conflict.
   claim if @records_of(kind).count(record => record.installation.is_surely_there(@start)) > 1 {
@@ -43,10 +54,20 @@ pub fn Period.status(self, kind: Kind) -> Status {
   if records is [only] and only.installation.is_surely_there(@start) { :known } else { :uncertain }
 }
 
-fn has_clash(records: [Record]) -> Bool {
-  claim result == any i in 0..records.size, j in 0..i {
+spec fn is_swap(outgoing: Record, incoming: Record) -> Bool {
+  outgoing.installation.installed.is_before(incoming.installation.installed)
+    and outgoing.installation.removed == incoming.installation.installed
+    and not (outgoing.is_disputed or incoming.is_disputed or incoming.installation.is_backwards())
+}
+
+spec fn two_clash(records: [Record]) -> Bool {
+  any i in 0..records.size, j in 0..i {
     records[j].installation.clashes_with(records[i].installation)
   }
+}
+
+fn has_clash(records: [Record]) -> Bool {
+  claim result == two_clash(records)
 
   for at, record in records {
     if records[..at].any(other => other.installation.clashes_with(record.installation)) {

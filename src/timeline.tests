@@ -96,6 +96,17 @@ fn When.window(self) -> Window {
   }
 }
 
+// Returns each pair of hours between which a stay might have lasted.
+fn readings(stay: (When, When?)) -> List<(Int, Int)> {
+  outs = stay.1?.hours() else [1000]
+  stay.0.hours().flat_map(put_in => outs.filter(out => put_in < out).map(out => (put_in, out)))
+}
+
+fn may_come_first(stay: (When, When?), other: (When, When?)) -> Bool {
+  earliest_out = readings(stay).map(each => each.1).min() else return false
+  readings(other).any(each => earliest_out <= each.0)
+}
+
 test "periods agree with trying every reading of the dates" (stays: Stays) {
   var records = List<Record>()
   for at, (installed, removed) in stays {
@@ -109,12 +120,13 @@ test "periods agree with trying every reading of the dates" (stays: Stays) {
   }
 
   timeline = periods(records)
+  may_precede = stays.map(stay => stays.map(other => may_come_first(stay, other)))
   for now in 0..80 by 2 {
-    var possible = List<Text>(), sure_count = 0
+    var possible = List<Int>(), sure_count = 0
     for at, (installed, removed) in stays {
       ins = installed.hours()
       outs = removed?.hours() else [1000]
-      if ins.any(each => each <= now) and outs.any(each => now < each) { possible.push("{at}") }
+      if ins.any(each => each <= now) and outs.any(each => now < each) { possible.push(at) }
       if ins.all(each => each <= now) and outs.all(each => now < each) { sure_count += 1 }
     }
 
@@ -123,8 +135,20 @@ test "periods agree with trying every reading of the dates" (stays: Stays) {
       continue
     }
 
-    expect period.records.map(each => each.key.id) == possible
-    expect (period.status(:antenna) is :known) == (possible.size == 1 and sure_count == 1)
+    expected: Status = if possible.is_empty() {
+      :gap
+    } else if possible.any(
+      a => possible.any(b => a != b and not may_precede[a][b] and not may_precede[b][a])
+    ) {
+      :conflict
+    } else if possible.size == 1 and sure_count == 1 {
+      :known
+    } else {
+      :uncertain
+    }
+
+    expect period.records.map(each => each.key.id) == possible.map(at => "{at}")
+    expect period.status(:antenna) == expected
   }
 
   // No period is split where nothing changes.
