@@ -1,4 +1,6 @@
 // Applies later corrections to a station's entries.
+part proofs/corrections
+
 import ./equipment { EntryKey, Installation, Record, Statement }
 
 // An entry, with each version of it that no later correction replaces.
@@ -7,6 +9,8 @@ pub data Entry { key: EntryKey, versions: List<Statement>, has_original: Bool }
 pub fn Entry.has_rival_versions(self) -> Bool { @versions.size > 1 }
 
 pub fn Entry.records(self) -> List<Record> {
+  claim @is_kept_in(result) and every record in result { @gives(record) }
+
   is_disputed = @has_rival_versions() or not @has_original
   @versions.filter_map(version => Record {
     key: @key,
@@ -15,6 +19,26 @@ pub fn Entry.records(self) -> List<Record> {
     is_correction: version.issued is not none,
     is_disputed,
   })
+}
+
+spec fn states(statement: Statement, record: Record) -> Bool {
+  statement.installation == record.installation
+    and statement.source == record.source
+    and (statement.issued is not none) == record.is_correction
+}
+
+spec fn Entry.gives(self, record: Record) -> Bool {
+  record.key == @key
+    and record.is_disputed == (@versions.size > 1 or not @has_original)
+    and any version in @versions { states(version, record) }
+}
+
+spec fn Entry.is_kept_in(self, records: [Record]) -> Bool {
+  every version in @versions {
+    version.installation is none or any record in records {
+      record.key == @key and version.installation == record.installation
+    }
+  }
 }
 
 // Corrections from the same day can't be put in order, so neither replaces the other.
@@ -32,14 +56,6 @@ fn replaces(later: Statement, earlier: Statement) -> Bool {
   issued = later.issued else return false
   issued_earlier = earlier.issued else return true
   issued_earlier.is_before(issued)
-}
-
-proof fn some_statement_is_latest(statements: [Statement]) {
-  claim statements.size == 0 or any latest in statements {
-    every other in statements { not replaces(other, latest) }
-  }
-
-  if statements.size > 0 { some_statement_is_latest(statements[..statements.size - 1]) }
 }
 
 // Returns the statements about one entry that still stand, leaving out those that repeat another.
@@ -127,14 +143,42 @@ pub fn apply(statements: [Statement]) -> List<Entry> {
   })
 }
 
-proof fn other_entries_are_ignored(entry: Entry, group: [Statement], statements: [Statement]) {
-  claim if is_all_about(entry.key, group, statements) and entry.follows(group) {
-    entry.follows(statements)
+// Returns the records of all the entries, in order of installation.
+pub fn records_of(entries: [Entry]) -> List<Record> {
+  claim every record in result {
+    any entry in entries { entry.gives(record) }
+  }
+
+  claim every entry in entries { entry.is_kept_in(result) }
+
+  var records = entries.flat_map(entry => entry.records())
+  records.sort_by(record => record.installation.installed.first)
+  records
+}
+
+// The record is what a standing statement says. It's disputed exactly when another that stands says
+// something else about its entry, or there's no original.
+pub spec fn is_supported(record: Record, statements: [Statement]) -> Bool {
+  (any statement in statements {
+    statement.key == record.key and stands(statement, statements) and states(statement, record)
+  })
+    and record.is_disputed
+      == (not has_original(record.key, statements) or any rival in statements {
+        rival.key == record.key
+          and stands(rival, statements)
+          and rival.installation != record.installation
+      })
+}
+
+pub spec fn is_recorded(statement: Statement, records: [Record]) -> Bool {
+  statement.installation is none or any record in records {
+    record.key == statement.key and statement.installation == record.installation
   }
 }
 
-spec fn is_all_about(key: EntryKey, group: [Statement], statements: [Statement]) -> Bool {
-  (every each in group { each.key == key and statements.has(each) }) and every each in statements {
-    if each.key == key { group.has(each) }
+// The records are all that stands of the statements, apart from withdrawals, and nothing else.
+pub spec fn are_records_of(records: [Record], statements: [Statement]) -> Bool {
+  (every record in records { is_supported(record, statements) }) and every statement in statements {
+    if stands(statement, statements) { is_recorded(statement, records) }
   }
 }

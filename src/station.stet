@@ -1,8 +1,10 @@
 // Combines all of a station's logs into one history.
+part proofs/station
+
 import time
 import ./contradictions { Contradiction }
 import ./corrections
-import ./equipment { Record }
+import ./equipment { Record, Statement }
 import ./position { Position }
 import ./station_log { StationLog }
 import ./timeline { Period }
@@ -18,16 +20,63 @@ pub type Station {
   // What's proved of `timeline.periods` holds for every station.
   claim @periods == timeline.periods(@records)
 
+spec fn statements_about(code: Str, logs: [StationLog]) -> [Statement] {
+  logs.filter(log => log.station == code).flat_map(log => log.statements)
+}
+
+// The station has what stands in its own logs, and every position that they give, and no more.
+spec fn Station.follows(self, logs: [StationLog]) -> Bool {
+  corrections.are_records_of(@records, statements_about(@code, logs))
+    and (every log in logs {
+      if log.station == @code and log.position is some(position) { @positions.has(position) }
+    })
+    and every position in @positions {
+      any log in logs { log.station == @code and log.position == position }
+    }
+}
+
 // Returns the stations in order of their codes.
 pub fn from_logs(logs: [StationLog]) -> List<Station> {
+  // There's one station for each code in the logs.
+  claim every log in logs {
+    any station in result { station.code == log.station }
+  }
+
+  claim every station in result {
+    any log in logs { station.code == log.station }
+  }
+
+  claim result.all_distinct(station => station.code)
+
+  claim every station in result { station.follows(logs) }
+
   in_order = logs.sorted_by(log => (log.station[..], log.source.file[..]))
-  in_order.group_by(log => log.station).map((code, own) => combine(code, own))
+  prove is_permutation(in_order, logs)
+  proof permutation_has_same_items(in_order, logs)
+  groups = in_order.group_by(log => log.station)
+  prove every code, own in groups { are_logs_of(code, own, logs) }
+  groups.map((code, own) => {
+    station = combine(code, own)
+    proof other_stations_are_ignored(station, own, logs)
+    station
+  })
 }
 
 fn combine(code: Str, logs: [StationLog]) -> Station {
-  entries = corrections.apply(logs.flat_map(log => log.statements))
-  var records = entries.flat_map(entry => entry.records())
-  records.sort_by(record => record.installation.installed.first)
+  claim result.code == code
+  claim corrections.are_records_of(result.records, logs.flat_map(log => log.statements))
+  claim every log in logs {
+    if log.position is some(position) { result.positions.has(position) }
+  }
+
+  claim every position in result.positions {
+    any log in logs { log.position == position }
+  }
+
+  statements = logs.flat_map(log => log.statements)
+  entries = corrections.apply(statements)
+  records = corrections.records_of(entries)
+  proof corrections.records_follow(statements, entries, records)
 
   stated_positions = logs.filter_map(log => (try log.position, log.source))
   var positions = List<Position>()
