@@ -1,6 +1,6 @@
 // Finds what a station's logs say that can't all be true.
 import ./corrections { Entry }
-import ./equipment { Record, Source }
+import ./equipment { Record, Source, Statement }
 import ./position { Position }
 
 pub type Contradiction =
@@ -10,7 +10,40 @@ pub type Contradiction =
   | overlap(Record, Record)
   | rival_positions(List<(Position, Source)>)
 
+// Every entry whose standing versions disagree is listed, and so is every one with no original.
+pub spec fn misses_no_dispute(found: [Contradiction], statements: [Statement]) -> Bool {
+  (every a in statements, b in statements {
+    if corrections.are_rivals(a, b, statements) {
+      any each in found { each is :rival_versions(entry) and entry.key == a.key }
+    }
+  })
+    and every statement in statements {
+      corrections.has_original(statement.key, statements)
+        or any each in found { each is :no_original(entry) and entry.key == statement.key }
+    }
+}
+
+// Each that's listed is real, and comes with all the versions that stand.
+pub spec fn invents_no_dispute(found: [Contradiction], statements: [Statement]) -> Bool {
+  every each in found {
+    match each {
+      :rival_versions(entry) => entry.follows(statements) and entry.versions.size > 1
+      :no_original(entry) =>
+        entry.follows(statements) and entry.versions.size > 0 and not entry.has_original
+      else => true
+    }
+  }
+}
+
 pub fn among_entries(entries: [Entry]) -> List<Contradiction> {
+  claim every each: Contradiction {
+    result.has(each) == match each {
+      :rival_versions(entry) => entries.has(entry) and entry.versions.size > 1
+      :no_original(entry) => entries.has(entry) and not entry.has_original
+      else => false
+    }
+  }
+
   var found = List<Contradiction>()
   for entry in entries {
     if entry.has_rival_versions() { found.push(:rival_versions(entry)) }
@@ -20,11 +53,45 @@ pub fn among_entries(entries: [Entry]) -> List<Contradiction> {
   found
 }
 
+// Every backwards record and every overlap is listed.
+pub spec fn misses_no_fault(found: [Contradiction], records: [Record]) -> Bool {
+  (every record in records {
+    if record.installation.is_backwards() { found.has(:backwards(record)) }
+  })
+    and every a in records, b in records {
+      if overlap(a, b) { found.has(:overlap(a, b)) or found.has(:overlap(b, a)) }
+    }
+}
+
+pub spec fn invents_no_fault(found: [Contradiction], records: [Record]) -> Bool {
+  every each in found {
+    match each {
+      :backwards(record) => records.has(record) and record.installation.is_backwards()
+      :overlap(a, b) => records.has(a) and records.has(b) and overlap(a, b)
+      else => true
+    }
+  }
+}
+
 pub fn among_records(records: [Record]) -> List<Contradiction> {
+  claim misses_no_fault(result, records) and invents_no_fault(result, records)
+  claim every each in result { each is :backwards(_) | :overlap(_, _) }
+
   var found = List<Contradiction>()
   for at, record in records {
+    invariant misses_no_fault(found, records[..at])
+    invariant invents_no_fault(found, records)
+
     if record.installation.is_backwards() { found.push(:backwards(record)) }
-    for earlier in records[..at] {
+    spec so_far = found
+    for done, earlier in records[..at] {
+      invariant every each in so_far { found.has(each) }
+      invariant every other in records[..done] {
+        if overlap(other, record) { found.has(:overlap(other, record)) }
+      }
+
+      invariant invents_no_fault(found, records)
+
       if overlap(earlier, record) { found.push(:overlap(earlier, record)) }
     }
   }
@@ -34,6 +101,16 @@ pub fn among_records(records: [Record]) -> List<Contradiction> {
 
 // Rival versions of one entry, and backwards records, are reported as that and not as overlaps.
 fn overlap(a: Record, b: Record) -> Bool {
+  // Two entries for one kind overlap if they may be there together, and no reading avoids that.
+  claim result
+    == (a.key.kind == b.key.kind
+      and a.key != b.key
+      and (any moment: Moment {
+        a.installation.may_be_there(moment) and b.installation.may_be_there(moment)
+      })
+      and not a.installation.can_be_read_before(b.installation)
+      and not b.installation.can_be_read_before(a.installation))
+
   a.key.kind == b.key.kind
     and a.key.id != b.key.id
     and not a.installation.is_backwards()

@@ -96,6 +96,13 @@ pub spec fn stands(statement: Statement, statements: [Statement]) -> Bool {
   }
 }
 
+pub spec fn are_rivals(a: Statement, b: Statement, statements: [Statement]) -> Bool {
+  a.key == b.key
+    and a.installation != b.installation
+    and stands(a, statements)
+    and stands(b, statements)
+}
+
 pub spec fn has_original(key: EntryKey, statements: [Statement]) -> Bool {
   any statement in statements { statement.key == key and statement.issued is none }
 }

@@ -67,7 +67,7 @@ spec fn Installation.allows(self, reading: Reading) -> Bool {
   }
 }
 
-spec fn Installation.can_be_read_before(self, other: Installation) -> Bool {
+pub spec fn Installation.can_be_read_before(self, other: Installation) -> Bool {
   any mine: Reading, theirs: Reading {
     @allows(mine) and other.allows(theirs) and mine.gone is some(gone) and gone <= theirs.put_in
   }

@@ -3,7 +3,7 @@ part proofs/station
 
 import time
 import ./contradictions { Contradiction }
-import ./corrections
+import ./corrections { Entry }
 import ./equipment { Record, Statement }
 import ./position { Position }
 import ./station_log { StationLog }
@@ -20,13 +20,29 @@ pub type Station {
   // What's proved of `timeline.periods` holds for every station.
   claim @periods == timeline.periods(@records)
 
+  // The contradictions are all those among its records and its positions.
+  claim contradictions.misses_no_fault(@contradictions, @records)
+  claim contradictions.invents_no_fault(@contradictions, @records)
+  claim (@positions.size > 1) == any each in @contradictions { each is :rival_positions(_) }
+
+  // No record vanishes. It's either in some period, or listed as backwards.
+  claim every record in @records {
+    @contradictions.has(:backwards(record)) != any period in @periods { period.records.has(record) }
+  }
+
 spec fn statements_about(code: Str, logs: [StationLog]) -> [Statement] {
   logs.filter(log => log.station == code).flat_map(log => log.statements)
 }
 
+spec fn Station.reflects(self, statements: [Statement]) -> Bool {
+  corrections.are_records_of(@records, statements)
+    and contradictions.misses_no_dispute(@contradictions, statements)
+    and contradictions.invents_no_dispute(@contradictions, statements)
+}
+
 // The station has what stands in its own logs, and every position that they give, and no more.
 spec fn Station.follows(self, logs: [StationLog]) -> Bool {
-  corrections.are_records_of(@records, statements_about(@code, logs))
+  @reflects(statements_about(@code, logs))
     and (every log in logs {
       if log.station == @code and log.position is some(position) { @positions.has(position) }
     })
@@ -64,7 +80,7 @@ pub fn from_logs(logs: [StationLog]) -> List<Station> {
 
 fn combine(code: Str, logs: [StationLog]) -> Station {
   claim result.code == code
-  claim corrections.are_records_of(result.records, logs.flat_map(log => log.statements))
+  claim result.reflects(logs.flat_map(log => log.statements))
   claim every log in logs {
     if log.position is some(position) { result.positions.has(position) }
   }
@@ -84,6 +100,7 @@ fn combine(code: Str, logs: [StationLog]) -> Station {
 
   var found = contradictions.among_entries(entries) + contradictions.among_records(records)
   if positions.size > 1 { found.push(:rival_positions(stated_positions)) }
+  proof disputes_follow(statements, entries, found)
 
   Station {
     code,

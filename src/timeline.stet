@@ -146,7 +146,19 @@ pub fn periods(records: [Record]) -> List<Period> {
 
   claim every period in result, record in period.records { records.has(record) }
 
+  // Each record is in some period, unless it's backwards.
+  claim every record in records {
+    record.installation.is_backwards() != any period in result { period.records.has(record) }
+  }
+
   starts = period_starts(records)
+
+  // A record that isn't backwards is in the period that it starts.
+  prove every record in records {
+    record.installation.is_backwards()
+      or any start in starts { record.installation.may_be_there(start) }
+  }
+
   List.filled_by(starts.size, at => Period {
     start: starts[at],
     end: starts.get(at + 1),

@@ -48,4 +48,7 @@ pub proof fn order_is_ignored(records: [Record], statements: [Statement], reorde
   require every each in statements { reordered.has(each) }
   require every each in reordered { statements.has(each) }
   claim if are_records_of(records, statements) { are_records_of(records, reordered) }
+  claim every entry: Entry {
+    if entry.follows(statements) { entry.follows(reordered) }
+  }
 }

@@ -14,12 +14,38 @@ spec fn are_logs_of(code: Str, own: [StationLog], logs: [StationLog]) -> Bool {
 
 proof fn other_stations_are_ignored(station: Station, own: [StationLog], logs: [StationLog]) {
   require are_logs_of(station.code, own, logs)
-  require corrections.are_records_of(station.records, own.flat_map(log => log.statements))
-  claim corrections.are_records_of(station.records, statements_about(station.code, logs))
+  require station.reflects(own.flat_map(log => log.statements))
+  claim station.reflects(statements_about(station.code, logs))
 
-  corrections.order_is_ignored(
-    station.records,
+  order_is_ignored(
+    station,
     own.flat_map(log => log.statements),
     statements_about(station.code, logs),
   )
+}
+
+proof fn order_is_ignored(station: Station, statements: [Statement], reordered: [Statement]) {
+  require every each in statements { reordered.has(each) }
+  require every each in reordered { statements.has(each) }
+  require station.reflects(statements)
+  claim station.reflects(reordered)
+
+  corrections.order_is_ignored(station.records, statements, reordered)
+  prove contradictions.misses_no_dispute(station.contradictions, reordered)
+  prove contradictions.invents_no_dispute(station.contradictions, reordered)
+}
+
+proof fn disputes_follow(statements: [Statement], entries: [Entry], found: [Contradiction]) {
+  require every statement in statements {
+    any entry in entries { entry.key == statement.key }
+  }
+
+  require every entry in entries { entry.follows(statements) and entry.versions.size > 0 }
+  require every entry: Entry {
+    found.has(:rival_versions(entry)) == (entries.has(entry) and entry.versions.size > 1)
+      and found.has(:no_original(entry)) == (entries.has(entry) and not entry.has_original)
+  }
+
+  claim contradictions.misses_no_dispute(found, statements)
+  claim contradictions.invents_no_dispute(found, statements)
 }
