@@ -1,6 +1,6 @@
 // Short ways for tests to write what a log says.
 import ./equipment { EntryKey, Equipment, Installation, Kind, Record, Source, Statement }
-import ./position { Latitude, Position }
+import ./position { Latitude, Longitude, Position }
 import ./station_log { StationLog }
 import ./window { Window }
 
@@ -37,7 +37,7 @@ pub fn log_of(station: Str, records: [Record], file: Str = "a.xml") -> StationLo
   StationLog { station, source, offset: 0, statements }
 }
 
-// Places a log on the 140th meridian, where a tenth of a degree is 11 km.
-pub fn placed(log: StationLog, latitude: Latitude) -> StationLog {
-  StationLog { ..log, position: Position { latitude, longitude: 140.0 } }
+// A tenth of a degree of latitude is 11 km.
+pub fn placed(log: StationLog, latitude: Latitude, longitude: Longitude = 140.0) -> StationLog {
+  StationLog { ..log, position: Position { latitude, longitude } }
 }
