@@ -118,8 +118,25 @@ fn overlap(a: Record, b: Record) -> Bool {
     and a.installation.clashes_with(b.installation)
 }
 
+spec fn Contradiction.names(self, record: Record) -> Bool {
+  match self {
+    :backwards(named) => named == record
+    :overlap(a, b) => a == record or b == record
+    else => false
+  }
+}
+
 // Returns whether any contradiction involves `record`, which is one of `records`.
 pub fn involve(record: Record, records: [Record]) -> Bool {
+  // Apart from a dispute, that's exactly when a right list of contradictions names it.
+  claim every found: List<Contradiction> {
+    if records.has(record)
+        and misses_no_fault(found, records)
+        and invents_no_fault(found, records) {
+      result == (record.is_disputed or any each in found { each.names(record) })
+    }
+  }
+
   record.is_disputed
     or record.installation.is_backwards()
     or records.any(other => overlap(record, other))
