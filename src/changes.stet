@@ -14,6 +14,12 @@ pub spec fn changed_near(record: Record, window: Window, tolerance: Duration) ->
     or (record.installation.removed is some(removed) and removed.is_near(window, tolerance))
 }
 
+pub spec fn has_sound_change(records: [Record], window: Window, tolerance: Duration) -> Bool {
+  any record in records {
+    changed_near(record, window, tolerance) and not contradictions.involve(record, records)
+  }
+}
+
 spec fn time_of(action: Action, record: Record) -> Window? {
   match action {
     :installed => record.installation.installed
@@ -35,6 +41,8 @@ pub fn near(records: [Record], window: Window, tolerance: Duration) -> List<Chan
   claim every each: Change {
     result.has(each) == (records.has(each.record) and each.counts(records, window, tolerance))
   }
+
+  claim result.any(each => not each.is_doubtful) == has_sound_change(records, window, tolerance)
 
   var found = List<Change>()
   for at, record in records {

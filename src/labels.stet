@@ -1,7 +1,9 @@
 // Labels each jump by the maintenance near it, and by what the neighboring stations did.
+part proofs/labels
+
 import ./changes { Change }
 import ./jump_list { Jump }
-import ./network { Network }
+import ./network { Network, Proximity }
 
 pub type Tolerance = Duration where it >= 0s, "can't be negative"
 
@@ -63,29 +65,123 @@ fn coinciding(jump: Jump, by_time: [Jump], tolerance: Tolerance) -> List<Jump> {
   found
 }
 
+// The station `code` is a neighbor that was running, and has no jump at the same time as this one.
+spec fn stayed_still(
+  code: Text,
+  jump: Jump,
+  jumps: [Jump],
+  network: Network,
+  tolerance: Duration,
+) -> Bool {
+  code != jump.station
+    and network.proximity(jump.station, code) is :near
+    and network.station(code) is some(neighbor)
+    and changes.was_running(neighbor, jump.window)
+    and every other in jumps {
+      not (other.station == code and coincide(jump, other, tolerance))
+    }
+}
+
+// The evidence has every nearby change at the jump's station, and no other.
+spec fn Evidence.lists_changes(self, jump: Jump, network: Network, tolerance: Duration) -> Bool {
+  station = network.station(jump.station) else return @changes.size == 0
+  every change: Change {
+    @changes.has(change)
+      == (station.records.has(change.record)
+        and change.counts(station.records, jump.window, tolerance))
+  }
+}
+
+// `found` has the jumps that coincide with this one at that proximity, and no others.
+spec fn are_jumps_at(
+  found: [Jump],
+  proximity: Proximity,
+  jump: Jump,
+  jumps: [Jump],
+  network: Network,
+  tolerance: Duration,
+) -> Bool {
+  (every other in found {
+    jumps.has(other)
+      and coincide(jump, other, tolerance)
+      and network.proximity(jump.station, other.station) == proximity
+  })
+    and every other in jumps {
+      if coincide(jump, other, tolerance)
+          and network.proximity(jump.station, other.station) == proximity {
+        found.has(other)
+      }
+    }
+}
+
+// The evidence has just those other stations that jumped too, or stayed still.
+spec fn Evidence.lists_others(
+  self,
+  jump: Jump,
+  jumps: [Jump],
+  network: Network,
+  tolerance: Duration,
+) -> Bool {
+  are_jumps_at(@neighbor_jumps, :near, jump, jumps, network, tolerance)
+    and are_jumps_at(@unplaced_jumps, :unknown, jump, jumps, network, tolerance)
+    and every code: Text {
+      @still_neighbors.has(code) == stayed_still(code, jump, jumps, network, tolerance)
+    }
+}
+
+spec fn has_sound_change(jump: Jump, network: Network, tolerance: Duration) -> Bool {
+  network.station(jump.station) is some(station)
+    and changes.has_sound_change(station.records, jump.window, tolerance)
+}
+
+// A nearby change is uncontradicted, a neighbor was running and stayed still, and every other
+// station that jumped is far away.
+spec fn is_maintenance(jump: Jump, jumps: [Jump], network: Network, tolerance: Duration) -> Bool {
+  has_sound_change(jump, network, tolerance)
+    and (any code: Text { stayed_still(code, jump, jumps, network, tolerance) })
+    and every other in jumps {
+      if coincide(jump, other, tolerance) { network.proximity(jump.station, other.station) is :far }
+    }
+}
+
+spec fn has_known_equipment(jump: Jump, network: Network) -> Bool {
+  network.station(jump.station) is some(station)
+    and changes.is_shown_as_known(station, jump.window.first)
+}
+
 fn evidence_for(jump: Jump, others: [Jump], network: Network, tolerance: Tolerance) -> Evidence {
+  proved require every other in others { coincide(jump, other, tolerance) }
   claim result.neighbor_jumps.is_empty()
     == every other in others { network.proximity(jump.station, other.station) is not :near }
   claim result.unplaced_jumps.is_empty() == every other in others {
     network.proximity(jump.station, other.station) is not :unknown
   }
 
+  claim result.lists_changes(jump, network, tolerance)
+  claim result.lists_others(jump, others, network, tolerance)
+  claim result.changes.any(change => not change.is_doubtful)
+    == has_sound_change(jump, network, tolerance)
+  claim result.is_equipment_known == has_known_equipment(jump, network)
+
   // After a large earthquake most of the others are far away, so those are only measured once.
   in_reach = others.filter(other => network.proximity(jump.station, other.station) is not :far)
   neighbor_jumps = in_reach.filter(other => network.proximity(jump.station, other.station) is :near)
+  unplaced_jumps =
+    in_reach.filter(other => network.proximity(jump.station, other.station) is :unknown)
+  prove are_jumps_at(neighbor_jumps, :near, jump, others, network, tolerance)
+  prove are_jumps_at(unplaced_jumps, :unknown, jump, others, network, tolerance)
+
   station = network.station(jump.station)
   Evidence {
     changes: station.map(each => changes.near(each.records, jump.window, tolerance)) else [],
     is_equipment_known: station is some(each) and changes.is_fully_known(each, jump.window.first),
-    unplaced_jumps: in_reach.filter(
-      other => network.proximity(jump.station, other.station) is :unknown
-    ),
     still_neighbors: network.neighbors_where(
       jump.station,
       neighbor => changes.was_running(neighbor, jump.window)
         and not neighbor_jumps.any(other => other.station == neighbor.code),
     ),
     neighbor_jumps,
+    unplaced_jumps,
   }
 }
 
@@ -121,9 +217,30 @@ pub fn label_all(jumps: [Jump], network: Network, tolerance: Tolerance) -> List<
     }
   }
 
+  // It's surely maintenance exactly when nothing leaves a doubt.
+  claim every each in result {
+    (each.label is :maintenance) == is_maintenance(each.jump, jumps, network, tolerance)
+  }
+
+  // Of the rest, it's unexplained exactly when all the equipment is known.
+  claim every each in result {
+    if each.label is :unexplained | :incomplete_log {
+      (each.label is :unexplained) == has_known_equipment(each.jump, network)
+    }
+  }
+
+  // Whatever the label, the evidence is all there.
+  claim every each in result { each.evidence.lists_changes(each.jump, network, tolerance) }
+  claim every each in result {
+    each.evidence.lists_others(each.jump, jumps, network, tolerance)
+  }
+
   by_time = jumps.sorted_by(jump => jump.window.first)
   jumps.map(jump => {
-    evidence = evidence_for(jump, coinciding(jump, by_time, tolerance), network, tolerance)
+    others = coinciding(jump, by_time, tolerance)
+    evidence = evidence_for(jump, others, network, tolerance)
+    proof other_times_are_ignored(evidence, jump, others, jumps, network, tolerance)
+    proof maintenance_follows(evidence, jump, jumps, network, tolerance)
     LabeledJump { jump, label: label_for(evidence), evidence }
   })
 }

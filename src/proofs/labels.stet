@@ -1,0 +1,47 @@
+// Lemmas for the claims on labels.
+part of labels
+
+proof fn other_times_are_ignored(
+  evidence: Evidence,
+  jump: Jump,
+  others: [Jump],
+  jumps: [Jump],
+  network: Network,
+  tolerance: Duration,
+) {
+  require every other in jumps {
+    if coincide(jump, other, tolerance) { others.has(other) }
+  }
+
+  require every other in others { jumps.has(other) }
+  require evidence.lists_others(jump, others, network, tolerance)
+  claim evidence.lists_others(jump, jumps, network, tolerance)
+
+  prove are_jumps_at(evidence.neighbor_jumps, :near, jump, jumps, network, tolerance)
+  prove are_jumps_at(evidence.unplaced_jumps, :unknown, jump, jumps, network, tolerance)
+}
+
+proof fn maintenance_follows(
+  evidence: Evidence,
+  jump: Jump,
+  jumps: [Jump],
+  network: Network,
+  tolerance: Duration,
+) {
+  require evidence.lists_others(jump, jumps, network, tolerance)
+  require evidence.changes.any(change => not change.is_doubtful)
+    == has_sound_change(jump, network, tolerance)
+  claim (label_for(evidence) is :maintenance) == is_maintenance(jump, jumps, network, tolerance)
+
+  if evidence.neighbor_jumps.first() is some(other) {
+    prove not is_maintenance(jump, jumps, network, tolerance) by { prove jumps.has(other) }
+  }
+
+  if evidence.unplaced_jumps.first() is some(other) {
+    prove not is_maintenance(jump, jumps, network, tolerance) by { prove jumps.has(other) }
+  }
+
+  if evidence.still_neighbors.first() is some(code) {
+    prove stayed_still(code, jump, jumps, network, tolerance)
+  }
+}
