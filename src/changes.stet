@@ -1,4 +1,6 @@
 // Answers what was happening at a station around some time.
+part proofs/changes
+
 import ./contradictions
 import ./equipment { Kind, Record }
 import ./station { Station }
@@ -94,6 +96,14 @@ pub fn was_running(station: Station, window: Window) -> Bool {
 pub spec fn is_shown_as_known(station: Station, moment: Moment) -> Bool {
   any period in station.periods {
     period.has(moment) and every kind: Kind { period.status(kind) is :known }
+  }
+}
+
+pub spec fn is_known_around(station: Station, window: Window, tolerance: Duration) -> Bool {
+  every moment: Moment {
+    if window.first - moment <= tolerance and moment - window.last <= tolerance {
+      is_shown_as_known(station, moment)
+    }
   }
 }
 

@@ -229,6 +229,14 @@ pub fn label_all(jumps: [Jump], network: Network, tolerance: Tolerance) -> List<
     }
   }
 
+  // So no gap or conflict, in which a change could hide, is anywhere near an unexplained jump.
+  claim every each in result {
+    if each.label is :unexplained {
+      network.station(each.jump.station) is some(station)
+        and changes.is_known_around(station, each.jump.window, tolerance)
+    }
+  }
+
   // Whatever the label, the evidence is all there.
   claim every each in result { each.evidence.lists_changes(each.jump, network, tolerance) }
   claim every each in result {
@@ -241,6 +249,7 @@ pub fn label_all(jumps: [Jump], network: Network, tolerance: Tolerance) -> List<
     evidence = evidence_for(jump, others, network, tolerance)
     proof other_times_are_ignored(evidence, jump, others, jumps, network, tolerance)
     proof maintenance_follows(evidence, jump, jumps, network, tolerance)
+    proof equipment_stays_known(jump, network, tolerance)
     LabeledJump { jump, label: label_for(evidence), evidence }
   })
 }

@@ -83,9 +83,18 @@ spec fn is_unchanged(installation: Installation, since: Moment, until: Moment) -
     and installation.is_surely_there(since) == installation.is_surely_there(until)
 }
 
+// The moment is the start or the end of the time or day of an installation or a removal.
+pub spec fn is_boundary(moment: Moment, installation: Installation) -> Bool {
+  moment == installation.installed.first
+    or moment == installation.installed.end()
+    or (installation.removed is some(removed)
+      and (moment == removed.first or moment == removed.end()))
+}
+
 // Returns the moments at which the equipment becomes or stops being possibly, or surely, there.
 fn turning_points(installation: Installation) -> List<Moment> {
   claim if not installation.is_backwards() { result.has(installation.installed.first) }
+  claim every point in result { is_boundary(point, installation) }
   claim every since: Moment, until: Moment {
     if since <= until and not is_unchanged(installation, since, until) {
       any point in result { since < point <= until }
@@ -109,6 +118,9 @@ fn turning_points(installation: Installation) -> List<Moment> {
 fn period_starts(records: [Record]) -> List<Moment> {
   claim every i in 0..result.size, j in 0..i { result[j] < result[i] }
   claim every record in records, point in turning_points(record.installation) { result.has(point) }
+  claim every start in result {
+    any record in records { is_boundary(start, record.installation) }
+  }
 
   var starts = records.flat_map(record => turning_points(record.installation))
   starts.sort()
@@ -128,6 +140,11 @@ pub fn periods(records: [Record]) -> List<Period> {
   }
 
   claim if result.last() is some(last) { last.end is none }
+
+  // Only a change starts a period.
+  claim every period in result {
+    any record in records { is_boundary(period.start, record.installation) }
+  }
 
   // The first begins no later than any equipment may have been there.
   claim every record in records, moment: Moment {
@@ -152,6 +169,13 @@ pub fn periods(records: [Record]) -> List<Period> {
   }
 
   starts = period_starts(records)
+
+  // Nothing changes between one start and the next.
+  prove every at in 0..starts.size, record in records, moment: Moment {
+    if starts[at] <= moment and (at + 1 == starts.size or moment < starts[at + 1]) {
+      is_unchanged(record.installation, starts[at], moment)
+    }
+  }
 
   // A record that isn't backwards is in the period that it starts.
   prove every record in records {

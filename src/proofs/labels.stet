@@ -45,3 +45,15 @@ proof fn maintenance_follows(
     prove stayed_still(code, jump, jumps, network, tolerance)
   }
 }
+
+proof fn equipment_stays_known(jump: Jump, network: Network, tolerance: Tolerance) {
+  claim if network.station(jump.station) is some(station)
+      and changes.is_shown_as_known(station, jump.window.first)
+      and station.records.all(record => not changes.changed_near(record, jump.window, tolerance)) {
+    changes.is_known_around(station, jump.window, tolerance)
+  }
+
+  if network.station(jump.station) is some(station) {
+    changes.stays_known(station, jump.window, tolerance)
+  }
+}
