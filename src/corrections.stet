@@ -1,7 +1,7 @@
 // Applies later corrections to a station's entries.
 part proofs/corrections
 
-import ./equipment { EntryKey, Installation, Record, Statement }
+import ./equipment { EntryKey, Installation, Record, Statement, has_no_repeats, is_repeat }
 
 // An entry, with each version of it that no later correction replaces.
 pub data Entry { key: EntryKey, versions: List<Statement>, has_original: Bool }
@@ -157,9 +157,23 @@ pub fn records_of(entries: [Entry]) -> List<Record> {
   }
 
   claim every entry in entries { entry.is_kept_in(result) }
+  claim if entries.all_distinct(entry => entry.key) { has_no_repeats(result) }
 
-  var records = entries.flat_map(entry => entry.records())
+  var records = List<Record>()
+  for at, entry in entries {
+    invariant every record in records {
+      any done in entries[..at] { done.gives(record) }
+    }
+
+    invariant every done in entries[..at] { done.is_kept_in(records) }
+    invariant if entries.all_distinct(each => each.key) { has_no_repeats(records) }
+
+    records.append(entry.records())
+  }
+
+  spec unsorted = records
   records.sort_by(record => record.installation.installed.first)
+  proof permutation_all_pairs(records, unsorted, (a, b) => not is_repeat(a, b))
   records
 }
 

@@ -142,3 +142,12 @@ pub data Record {
   is_correction: Bool = false,
   is_disputed: Bool = false,  // another version of its entry stands too, or it corrects nothing
 }
+
+// No entry has two records unless they're disputed, so a repeat can't conflict with itself.
+pub spec fn has_no_repeats(records: [Record]) -> Bool {
+  every i in 0..records.size, j in 0..i { not is_repeat(records[j], records[i]) }
+}
+
+pub spec fn is_repeat(a: Record, b: Record) -> Bool {
+  a.key == b.key and not (a.is_disputed and b.is_disputed)
+}

@@ -4,7 +4,7 @@ part proofs/station
 import time
 import ./contradictions { Contradiction }
 import ./corrections { Entry }
-import ./equipment { Record, Statement }
+import ./equipment { Kind, Record, Statement }
 import ./position { Position }
 import ./station_log { StationLog }
 import ./timeline { Period }
@@ -20,6 +20,8 @@ pub type Station {
   // What's proved of `timeline.periods` holds for every station.
   claim @periods == timeline.periods(@records)
 
+  claim equipment.has_no_repeats(@records)
+
   // The contradictions are all those among its records and its positions.
   claim contradictions.misses_no_fault(@contradictions, @records)
   claim contradictions.invents_no_fault(@contradictions, @records)
@@ -29,6 +31,23 @@ pub type Station {
   claim every record in @records {
     @contradictions.has(:backwards(record)) != any period in @periods { period.records.has(record) }
   }
+
+// A conflict on the timeline is always accounted for, by a dispute or by an overlap that's listed.
+pub proof fn conflicts_are_listed(station: Station, period: Period, kind: Kind) {
+  require station.periods.has(period), period.status(kind) is :conflict
+
+  spec records = period.records_of(kind)
+  claim records.any(record => record.is_disputed)
+    or any a in records, b in records { station.contradictions.has(:overlap(a, b)) }
+
+  prove equipment.has_no_repeats(period.records)
+  prove equipment.has_no_repeats(records)
+  prove every record in records {
+    station.records.has(record)
+      and record.key.kind == kind
+      and not record.installation.is_backwards()
+  }
+}
 
 spec fn statements_about(code: Str, logs: [StationLog]) -> [Statement] {
   logs.filter(log => log.station == code).flat_map(log => log.statements)

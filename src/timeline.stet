@@ -2,7 +2,7 @@
 //
 // The day of a change that was recorded only by date is a period of its own, with all the equipment
 // that may have been there during it.
-import ./equipment { Installation, Kind, Record }
+import ./equipment { Installation, Kind, Record, has_no_repeats }
 
 // A period includes its start and not its end. The last one has no end.
 pub data Period { start: Moment, end: Moment?, records: List<Record> }
@@ -162,6 +162,9 @@ pub fn periods(records: [Record]) -> List<Period> {
   }
 
   claim every period in result, record in period.records { records.has(record) }
+  claim if has_no_repeats(records) {
+    every period in result { has_no_repeats(period.records) }
+  }
 
   // Each record is in some period, unless it's backwards.
   claim every record in records {
