@@ -54,6 +54,16 @@ pub fn parse_offset(text: Str) -> time.Offset? {
 
 // Reads a date or an RFC 3339 time. Either may end in an offset, and is otherwise at `local`.
 pub fn Window.parse(text: Str, local: time.Offset) -> Window? {
+  // A date with no time is always read as a whole day, and never as its midnight.
+  spec start = text.first_bytes(10)
+  claim if time.Date.parse(start) is some(date) {
+    if text.size == start.size {
+      result == Window.day(date, local)
+    } else if parse_offset(text[start.size..]) is some(offset) {
+      result == Window.day(date, offset)
+    }
+  }
+
   date_text = text.first_bytes(10)
   date = try time.Date.parse(date_text)
   rest = text[date_text.size..]

@@ -55,3 +55,31 @@ test shown_in_japan {
   "2011-03-11Z"         => "2011-03-11T09:00:00+09:00/2011-03-12T09:00:00+09:00"
   "9999-12-31"          => "9999-12-31+09:00"
 }
+
+type Year = Int where 1 <= it <= 9998
+type Month = Int where 1 <= it <= 12
+type Day = Int where 1 <= it <= 28
+type Minute = Int where 0 <= it < 24 * 60
+
+fn clock_text(minutes: Int) -> Text { "{(minutes / 60).zero_pad(2)}:{(minutes % 60).zero_pad(2)}" }
+
+test "a date and a time on it agree, at any offset, whether it's written or local" (
+  year: Year,
+  month: Month,
+  day: Day,
+  minute: Minute,
+  offset: time.Offset,
+  unused: time.Offset,
+) {
+  date = "{year.zero_pad(4)}-{month.zero_pad(2)}-{day.zero_pad(2)}"
+  written = (if offset < 0 { "-" } else { "+" }) + clock_text(offset.abs())
+  midnight = utc("{date}T00:00:00Z") - offset * 1m
+
+  whole_day = Window { first: midnight, last: midnight + 24h - 1us }
+  expect Window.parse(date, offset) == whole_day
+  expect Window.parse(date + written, unused) == whole_day
+
+  instant = "{date}T{clock_text(minute)}:00"
+  expect Window.parse(instant, offset) == Window.at(midnight + minute * 1m)
+  expect Window.parse(instant + written, unused) == Window.at(midnight + minute * 1m)
+}
