@@ -1,6 +1,9 @@
 // These tests run the real main, with the real Go parser, on a simulated machine.
 import json
 import server/scenarios { CommandResult, run_command, start_command, write_file }
+import ./model
+import ./samples { on }
+import ./world { Edits, World }
 
 const hill: [u8] = embed "../examples/hill.xml"
 const lake: [u8] = embed "../examples/lake.xml"
@@ -146,5 +149,111 @@ test "a reader that goes away ends the tool with 141" with scenarios {
     process = start_command("hill.xml")
     process.close_output()
     expect process.wait_for_exit(1m) == 141
+  })
+}
+
+type Hours = Int where 0 <= it <= 30
+
+table Reach | km: Int {
+  next_door | 50
+  two_doors | 60
+}
+
+// Writes the world's files, and returns the arguments that name them.
+fn write_world(world: World) -> Text {
+  write_file("x.csv", world.csv())
+  var arguments = "--jumps x.csv"
+  for at, log in world.logs {
+    // A correction's file can come before or after its original's, by name and on the command line.
+    name = "{(at * 7 + 5) % 17}.xml"
+    write_file(name, log.xml())
+    arguments = if at % 2 == 0 { "{arguments} {name}" } else { "{name} {arguments}" }
+  }
+
+  arguments
+}
+
+// Puts a JSON report in the model's words.
+fn findings_in(report: Str) -> List<Text> {
+  tree = json.parse(report)
+  var found = List<Text>()
+  for station in tree.at("stations").items() {
+    code = station.at("station").text()
+    for each in station.at("contradictions").items() {
+      found.push("{code}: {problem_in(each.at("problem").text())}")
+    }
+
+    for period in station.at("periods").items() {
+      for finding in period_findings(period) { found.push("{code} {finding}") }
+    }
+  }
+
+  for at, jump in tree.at("jumps").items().list() {
+    for finding in jump_findings(jump) { found.push("jump {at}: {finding}") }
+  }
+
+  found
+}
+
+fn problem_in(problem: Str) -> Text {
+  entries = problem.strip_suffix(" are installed at the same time") else return problem
+  (entry, some(other)) = entries.cut_text(" and ") else panic("an overlap names two entries")
+  model.overlap_of(entry, other)
+}
+
+fn hour_of(timestamp: Str) -> Int {
+  (on(timestamp).first - on("2005-06-01").first).seconds() / 3600
+}
+
+fn period_findings(period: json.Node) -> List<Text> {
+  start = hour_of(period.at("start").text())
+  end = period.at("end").as_text().map(text => hour_of(text)) else Int.max_value()
+  var found = List<Text>()
+  for kind in ["antenna", "receiver", "mount"] {
+    status = period.at(kind).at("status").text()
+    ids = period.at(kind).at("records").items().map(each => "{each.at("id").text()}").sorted()
+    for hour in model.probed_hours {
+      if start <= hour < end { found.push("at {hour}: {kind} {status} {ids}") }
+    }
+  }
+
+  found
+}
+
+fn jump_findings(jump: json.Node) -> List<Text> {
+  var found: List<Text> = [jump.at("label").text()]
+  for change in jump.at("changes").items() {
+    entry = "{change.at("kind").text()} {change.at("record").at("id").text()}"
+    found.push(
+      "{entry} {change.at("action").text()}, contradicted: {change.at("contradicted").json()}"
+    )
+  }
+
+  for list in ["neighbor_jumps", "unplaced_jumps"] {
+    for other in jump.at(list).items() {
+      found.push("{list} {other.at("station").text()} {other.at("time").text()}")
+    }
+  }
+
+  for code in jump.at("still_neighbors").items() { found.push("{code.text()} stayed still") }
+  found
+}
+
+test "the report on drawn logs, corrections, positions and jumps agrees with a slow model" (
+  edits: Edits,
+  hours: Hours,
+  reach: Reach,
+) with scenarios {
+  drawn = World.after(edits)
+  with_tool(() => {
+    run = run_command("{write_world(drawn)} --within {hours}h --radius-km {reach.km} --json")
+    expect run.exit_code == 0 and run.stderr == ""
+
+    found = findings_in(run.stdout)
+    expected = model.findings(drawn, hours, reach.km)
+
+    // The first of these gives the shorter message, and the second also counts repeats.
+    expect Set.of(found).difference(Set.of(expected)) == Set.of(expected).difference(Set.of(found))
+    expect found.sorted() == expected.sorted()
   })
 }

@@ -1,0 +1,235 @@
+// A slow model of README.md and NOTES.md, which shares no logic with the program.
+//
+// A time is the list of whole hours that it could mean, counted from 1 June 2005 in UTC, and the
+// model tries them all. Its findings are lines of text, in no order.
+import ./equipment { Kind }
+import ./world { Id, Listed, Site, Step, When, World, km_per_step }
+
+const long_ago = -1000
+const far_ahead = 1000
+
+// The timelines are compared at these hours. Every drawn time or day starts at one of them.
+pub const probed_hours: List<Int> = List.filled_by(37, at => at * 3 - 12)
+
+fn hours(when: When, hours_east: Int = 0) -> List<Int> {
+  midnight = (when.day - 1) * 24 - hours_east
+  if when.quarter is some(quarter) { return [midnight + quarter * 6] }
+  List.filled_by(24, hour => midnight + hour)
+}
+
+data Span { ins: List<Int>, outs: List<Int> }
+
+fn Span.may_cover(self, hour: Int) -> Bool {
+  @ins.any(each => each <= hour) and @outs.any(each => hour < each)
+}
+
+fn Span.covers(self, hour: Int) -> Bool {
+  @ins.all(each => each <= hour) and @outs.all(each => hour < each)
+}
+
+fn Span.is_backwards(self) -> Bool { not @ins.any(hour => @may_cover(hour)) }
+
+fn Span.may_precede(self, other: Span) -> Bool {
+  ends = @outs.filter(hour => @may_cover(hour - 1))
+  other.ins.any(start => other.may_cover(start) and ends.any(end => end <= start))
+}
+
+data Version { kind: Kind, id: Id, issued: List<Int>?, span: Span? }
+data Piece { kind: Kind, id: Id, span: Span, is_disputed: Bool }
+
+fn Version.outdates(self, other: Version) -> Bool {
+  mine = @issued else return false
+  theirs = other.issued else return true
+  mine.all(a => theirs.all(b => b < a))
+}
+
+fn Piece.overlaps(self, other: Piece) -> Bool {
+  @kind == other.kind
+    and @id != other.id
+    and not (@span.is_backwards() or other.span.is_backwards())
+    and not (@span.may_precede(other.span) or other.span.may_precede(@span))
+}
+
+data History { steps: List<Step>, pieces: List<Piece> = [], problems: List<Text> = [] }
+
+fn history_of(site: Site, world: World) -> History {
+  logs = world.logs.filter(log => log.site == site)
+  versions = logs.flat_map(log => log.said.map(said => Version {
+    kind: said.kind,
+    id: said.id,
+    issued: said.issued.map(when => hours(when, log.hours_east)),
+    span: said.stay.map(stay => Span {
+      ins: stay.installed.map(when => hours(when, log.hours_east)) else [long_ago - log.hours_east],
+      outs: stay.removed.map(when => hours(when, log.hours_east)) else [far_ahead],
+    }),
+  }))
+
+  var history = History { steps: Set.of(logs.filter_map(log => log.step)).keys() }
+  if history.steps.size > 1 { history.problems.push("the logs give different positions") }
+  for (kind, id), about_entry in versions.group_by(each => (each.kind, each.id)) {
+    history.add_entry(kind, id, about_entry)
+  }
+
+  history
+}
+
+fn History.add_entry(edit self, kind: Kind, id: Id, versions: [Version]) {
+  var spans = List<Span?>()
+  for version in versions {
+    if not versions.any(other => other.outdates(version)) { spans.push_unique(version.span) }
+  }
+
+  is_orphan = versions.all(each => each.issued is not none)
+  if is_orphan {
+    @problems.push("{kind} {id} is corrected, but no log has the original")
+  }
+
+  if spans.size > 1 {
+    @problems.push("{kind} {id} has versions that disagree, and none is the latest")
+  }
+
+  for each in spans {
+    span = each else continue
+    piece = Piece { kind, id, span, is_disputed: is_orphan or spans.size > 1 }
+    if span.is_backwards() {
+      @problems.push("{kind} {id} isn't removed after it's installed")
+    }
+
+    for other in @pieces {
+      if piece.overlaps(other) {
+        @problems.push(overlap_of("{kind} {id}", "{kind} {other.id}"))
+      }
+    }
+
+    @pieces.push(piece)
+  }
+}
+
+// No rule says which of the two entries is named first.
+pub fn overlap_of(entry: Str, other: Str) -> Text {
+  if entry < other { "{entry} overlaps {other}" } else { "{other} overlaps {entry}" }
+}
+
+fn History.candidates(self, kind: Kind, hour: Int) -> List<Piece> {
+  @pieces.filter(piece => piece.kind == kind and piece.span.may_cover(hour))
+}
+
+fn History.status(self, kind: Kind, hour: Int) -> Text {
+  pieces = @candidates(kind, hour)
+  if pieces.is_empty() { return "gap" }
+  if pieces.any(a => a.is_disputed or pieces.any(b => a.overlaps(b))) { return "conflict" }
+  if pieces is [only] and only.span.covers(hour) { "known" } else { "uncertain" }
+}
+
+fn History.had(self, kind: Kind, during: [Int]) -> Bool {
+  @pieces.any(
+    piece => piece.kind == kind
+      and not piece.is_disputed
+      and during.all(hour => piece.span.covers(hour))
+  )
+}
+
+fn History.doubts(self, piece: Piece) -> Bool {
+  piece.is_disputed or piece.span.is_backwards() or @pieces.any(other => piece.overlaps(other))
+}
+
+type Model { histories: List<History>, jumps: List<Listed>, within_hours: Int, radius_km: Int }
+
+fn Model.coincide(self, these: [Int], those: [Int]) -> Bool {
+  these.any(a => those.any(b => (a - b).abs() <= @within_hours))
+}
+
+// Returns none if the logs don't settle it.
+fn Model.are_neighbors(self, site: Site, other: Site) -> Bool? {
+  var answers = List<Bool>()
+  for a in @histories[Int(site)].steps {
+    for b in @histories[Int(other)].steps {
+      answers.push_unique((a - b).abs() * km_per_step <= @radius_km)
+    }
+  }
+
+  if answers is [answer] { answer } else { none }
+}
+
+fn Model.findings_on(self, jump: Listed) -> List<Text> {
+  history = @histories[Int(jump.site)]
+  during = hours(jump.when)
+  others = @jumps.filter(other => other.site != jump.site and @coincide(hours(other.when), during))
+  beside = others.filter(other => @are_neighbors(jump.site, other.site) == true)
+  unplaced = others.filter(other => @are_neighbors(jump.site, other.site) is none)
+  still = Site.all.filter(
+    site => site != jump.site
+      and @are_neighbors(jump.site, site) == true
+      and @histories[Int(site)].had(:antenna, during)
+      and @histories[Int(site)].had(:receiver, during)
+      and others.all(other => other.site != site)
+  )
+  put_in = history.pieces.filter(piece => @coincide(piece.span.ins, during))
+  taken_out = history.pieces.filter(piece => @coincide(piece.span.outs, during))
+  changed = put_in + taken_out
+
+  label = if not beside.is_empty() {
+    "shared"
+  } else if changed.any(piece => not history.doubts(piece))
+      and not still.is_empty()
+      and unplaced.is_empty() {
+    "maintenance"
+  } else if not changed.is_empty() {
+    "possible_maintenance"
+  } else if Kind.all.all(kind => during.all(hour => history.status(kind, hour) == "known")) {
+    "unexplained"
+  } else {
+    "incomplete_log"
+  }
+
+  var found: List<Text> = [label]
+  for piece in put_in {
+    found.push("{piece.kind} {piece.id} installed, contradicted: {history.doubts(piece)}")
+  }
+
+  for piece in taken_out {
+    found.push("{piece.kind} {piece.id} removed, contradicted: {history.doubts(piece)}")
+  }
+
+  for other in beside {
+    found.push("neighbor_jumps {other.site.code} {other.when.written()}")
+  }
+
+  for other in unplaced {
+    found.push("unplaced_jumps {other.site.code} {other.when.written()}")
+  }
+
+  for site in still { found.push("{site.code} stayed still") }
+  found
+}
+
+pub fn findings(world: World, within_hours: Int, radius_km: Int) -> List<Text> {
+  model = Model {
+    histories: Site.all.map(site => history_of(site, world)),
+    jumps: world.jumps,
+    within_hours,
+    radius_km,
+  }
+
+  var found = List<Text>()
+  for site in Site.all {
+    history = model.histories[Int(site)]
+    for problem in history.problems { found.push("{site.code}: {problem}") }
+
+    // A timeline starts at the first installation.
+    start = probed_hours.find_where(hour => history.pieces.any(piece => piece.span.may_cover(hour)))
+      else continue
+    for hour in probed_hours[start..] {
+      for kind in Kind.all {
+        ids = history.candidates(kind, hour).map(piece => "{piece.id}").sorted()
+        found.push("{site.code} at {hour}: {kind} {history.status(kind, hour)} {ids}")
+      }
+    }
+  }
+
+  for at, jump in world.jumps {
+    for finding in model.findings_on(jump) { found.push("jump {at}: {finding}") }
+  }
+
+  found
+}

@@ -1,0 +1,128 @@
+// A small, drawn network, and the files that describe it. model.tests says what should come of it.
+//
+// It starts out sound and is then edited, since logs that were drawn outright would nearly always
+// contradict themselves.
+import ./equipment { Kind }
+
+// Stations stand along one parallel. With a radius of 50 km, B is the neighbor of A and of C.
+pub table Site | code: Str | start: Step {
+  a            | "A"       | 0
+  b            | "B"       | 1
+  c            | "C"       | 2
+}
+
+pub type Step = Int where 0 <= it <= 4
+pub const km_per_step = 27  // 0.3 degrees of longitude, at 36 north
+
+pub type Day = Int where 1 <= it <= 4
+pub type Quarter = Int where 0 <= it <= 3
+
+// A day in June 2005, or one of four times in it.
+pub data When { day: Day, quarter: Quarter? }
+
+// Without `installed`, it went in years before.
+pub data Stay { installed: When? = none, removed: When? = none }
+
+pub type Id = first | second | third
+
+// Without `issued` it's an original, and without `stay` a withdrawal.
+pub data Said { kind: Kind, id: Id, issued: When? = none, stay: Stay? }
+
+pub data LogFile { site: Site, step: Step? = none, hours_east: Int = 9, said: List<Said> = [] }
+pub data Listed { site: Site, when: When }
+pub data World { logs: List<LogFile>, jumps: List<Listed> }
+
+pub type Edit =
+  | swap(Site, Kind, When)  // and the station jumps then
+  | jump(Site, When)
+  | add_entry(Site, Kind, Id, Stay)
+  | correct(Site, Kind, Id, issued: When, Stay?, is_in_utc: Bool)
+  | forget_kind(Site, Kind)
+  | move(Site, Step?)
+  | add_position(Site, Step)
+  | repeat_log(Site)
+  | lose_logs(Site)
+
+pub type Edits = List<Edit> where it.size <= 12
+
+pub fn World.after(edits: [Edit]) -> World {
+  said = Kind.all.map(kind => Said { kind, id: :first, stay: Stay {} })
+  var world = World {
+    logs: Site.all.map(site => LogFile { site, step: site.start, said }),
+    jumps: [],
+  }
+
+  for each in edits { world.apply(each) }
+  world
+}
+
+fn World.apply(edit self, change: Edit) {
+  match change {
+    :swap(site, kind, when) => {
+      @jumps.push(Listed { site, when })
+      edit log = @logs.first_where(each => each.site == site) else return
+      log.said.retain(each => each.kind != kind)
+      log.said.push(Said { kind, id: :first, stay: Stay { removed: when } })
+      log.said.push(Said { kind, id: :second, stay: Stay { installed: when } })
+    }
+    :jump(site, when) => @jumps.push(Listed { site, when })
+    :add_entry(site, kind, id, stay) =>
+      @logs.push(LogFile { site, said: [Said { kind, id, stay }] })
+    :correct(site, kind, id, issued, stay, is_in_utc) => @logs.push(LogFile {
+      site,
+      hours_east: if is_in_utc { 0 } else { 9 },
+      said: [Said { kind, id, issued, stay }],
+    })
+    :forget_kind(site, kind) => for edit log in @logs {
+      if log.site == site { log.said.retain(each => each.kind != kind) }
+    }
+    :move(site, step) => if edit @logs.first_where(each => each.site == site) is some(log) {
+      log.step = step
+    }
+    :add_position(site, step) => @logs.push(LogFile { site, step })
+    :repeat_log(site) => if @logs.first_where(each => each.site == site) is some(log) {
+      @logs.push(log)
+    }
+
+    // The command needs at least one log.
+    :lose_logs(site) => if @logs.any(log => log.site != site) {
+      @logs.retain(log => log.site != site)
+    }
+  }
+}
+
+pub fn When.written(self) -> Text {
+  "2005-06-0{@day}" + (@quarter.map(quarter => "T{(quarter * 6).zero_pad(2)}:00:00") else "")
+}
+
+pub fn World.csv(self) -> Text {
+  "station,time\n" + @jumps.map(jump => "{jump.site.code},{jump.when.written()}\n").join("")
+}
+
+pub fn LogFile.xml(self) -> Text {
+  var text = "<stationLog station='{@site.code}' utcOffset='+0{@hours_east}:00'>\n"
+  if @step is some(step) {
+    text.add("<position latitude='36' longitude='{140.0 + 0.3 * F64(step)}'/>\n")
+  }
+
+  for kind in Kind.all {
+    originals = @said.filter(each => each.kind == kind and each.issued is none)
+    text.add("<{kind}s>{originals.map(each => each.xml()).join("")}</{kind}s>\n")
+  }
+
+  corrections = @said.filter_map(
+    each => "<correction issued='{(try each.issued).written()}'>{each.xml()}</correction>"
+  )
+  text + "<corrections>{corrections.join("")}</corrections></stationLog>"
+}
+
+fn Said.xml(self) -> Text {
+  content = @stay?.xml() else "<withdrawn/>"
+  "<{@kind} id='{@id}'>{content}</{@kind}>\n"
+}
+
+fn Stay.xml(self) -> Text {
+  installed = @installed?.written() else "2000-01-01"
+  removed = @removed?.written() else ""
+  "<model>M</model><installed>{installed}</installed><removed>{removed}</removed>"
+}
