@@ -3,6 +3,7 @@ import json
 import server/scenarios { CommandResult, run_command, start_command, write_file }
 import ./model
 import ./samples { on }
+import ./window { Window }
 import ./world { Edits, World }
 
 const hill: [u8] = embed "../examples/hill.xml"
@@ -159,20 +160,6 @@ table Reach | km: Int {
   two_doors | 60
 }
 
-// Writes the world's files, and returns the arguments that name them.
-fn write_world(world: World) -> Text {
-  write_file("x.csv", world.csv())
-  var arguments = "--jumps x.csv"
-  for at, log in world.logs {
-    // A correction's file can come before or after its original's, by name and on the command line.
-    name = "{(at * 7 + 5) % 17}.xml"
-    write_file(name, log.xml())
-    arguments = if at % 2 == 0 { "{arguments} {name}" } else { "{name} {arguments}" }
-  }
-
-  arguments
-}
-
 // Puts a JSON report in the model's words.
 fn findings_in(report: Str) -> List<Text> {
   tree = json.parse(report)
@@ -246,7 +233,7 @@ test "the report on drawn logs, corrections, positions and jumps agrees with a s
 ) with scenarios {
   drawn = World.after(edits)
   with_tool(() => {
-    run = run_command("{write_world(drawn)} --within {hours}h --radius-km {reach.km} --json")
+    run = run_command("{drawn.write_files()} --within {hours}h --radius-km {reach.km} --json")
     expect run.exit_code == 0 and run.stderr == ""
 
     found = findings_in(run.stdout)
@@ -255,5 +242,97 @@ test "the report on drawn logs, corrections, positions and jumps agrees with a s
     // The first of these gives the shorter message, and the second also counts repeats.
     expect Set.of(found).difference(Set.of(expected)) == Set.of(expected).difference(Set.of(found))
     expect found.sorted() == expected.sorted()
+  })
+}
+
+const punctuation = ascii_set(":,()")
+
+// Evens out a line's spaces and punctuation, and puts each time or day as its first moment in UTC.
+fn evened(line: Str) -> Text {
+  words = line.words().map(word => word.trim_chars(punctuation))
+  words
+    .map(word => Window.parse(word.cut('/').0, 0).map(time => "{time.first}") else word)
+    .join(" ")
+}
+
+fn record_text(record: json.Node) -> Text {
+  origin = if record.at("corrected").bool() { ", corrected" } else { "" }
+  "{record.at("model").text()} [{record.at("id").text()}{origin}]"
+}
+
+fn timeline_lines(station: json.Node) -> List<Text> {
+  var lines: List<Text> = ["Timeline of {station.at("station").text()}"]
+  for period in station.at("periods").items() {
+    until = period.at("end").as_text().map(end => "to {end}") else "onward"
+    lines.push("{period.at("start").text()} {until}")
+    for kind in ["antenna", "receiver", "mount"] {
+      heading = "{kind} {period.at(kind).at("status").text()}"
+      records = period.at(kind).at("records").items().map(each => "{heading} {record_text(each)}")
+      lines.append(if records.is_empty() { [heading] } else { records })
+    }
+  }
+
+  if lines.size == 1 { lines.push("no equipment is recorded") }
+  lines + [""]
+}
+
+fn contradiction_lines(stations: [json.Node]) -> List<Text> {
+  count = stations.sum(station => station.at("contradictions").items().count())
+  var lines: List<Text> = ["Contradictions: {count}"]
+  for station in stations {
+    for contradiction in station.at("contradictions").items() {
+      lines.push("{station.at("station").text()}: {contradiction.at("problem").text()}")
+      for each in contradiction.at("evidence").items() {
+        lines.push("{each.at("source").text()}: {each.at("says").text()}")
+      }
+    }
+  }
+
+  lines
+}
+
+fn jump_text(jump: json.Node) -> Text { "{jump.at("station").text()} {jump.at("time").text()}" }
+
+fn jump_lines(labeled: json.Node, stations: [json.Node]) -> List<Text> {
+  var lines: List<Text> = ["{jump_text(labeled.at("jump"))}: {labeled.at("label").text()}"]
+  code = labeled.at("jump").at("station").text()
+  if stations.all(each => each.at("station").text() != code) {
+    lines.push("the station has no log")
+  }
+
+  for change in labeled.at("changes").items() {
+    what = ["kind", "action", "earliest"].map(name => change.at(name).text()).join(" ")
+    doubt = if change.at("contradicted").bool() { ", in a contradicted record" } else { "" }
+    lines.push("{what}{doubt}: {record_text(change.at("record"))}")
+  }
+
+  beside = labeled.at("neighbor_jumps").items().map(jump_text)
+  unplaced = Set.of(labeled.at("unplaced_jumps").items().map(each => "{each.at("station").text()}"))
+  still = labeled.at("still_neighbors").items().map(each => "{each.text()}")
+  for jump in beside { lines.push("neighbor jumped: {jump}") }
+  if not unplaced.is_empty() {
+    lines.push("jumped at an unknown distance: {unplaced.keys().join(", ")}")
+  }
+
+  if not still.is_empty() { lines.push("neighbors stayed still: {still.join(", ")}") }
+  if still.is_empty() and beside.is_empty() {
+    lines.push("no neighbor is known to have been running")
+  }
+
+  lines
+}
+
+test "the text report on drawn logs says what the JSON does, line for line" (edits: Edits)
+    with scenarios {
+  with_tool(() => {
+    arguments = World.after(edits).write_files()
+    report = json.parse(run_command("{arguments} --json").stdout)
+    stations = report.at("stations").items().list()
+    labeled = report.at("jumps").items().list()
+
+    var expected = stations.flat_map(timeline_lines) + contradiction_lines(stations)
+    expected.append(["", "Jumps: {labeled.size}"])
+    for each in labeled { expected.append(jump_lines(each, stations)) }
+    expect run_command(arguments).stdout.lines().map(evened) == expected.map(line => evened(line))
   })
 }

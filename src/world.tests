@@ -2,6 +2,7 @@
 //
 // It starts out sound and is then edited, since logs that were drawn outright would nearly always
 // contradict themselves.
+import server/scenarios { write_file }
 import ./equipment { Kind }
 
 // Stations stand along one parallel. With a radius of 50 km, B is the neighbor of A and of C.
@@ -95,11 +96,25 @@ pub fn When.written(self) -> Text {
   "2005-06-0{@day}" + (@quarter.map(quarter => "T{(quarter * 6).zero_pad(2)}:00:00") else "")
 }
 
-pub fn World.csv(self) -> Text {
+// Writes the world's files, and returns the arguments that name them.
+pub fn World.write_files(self) -> Text {
+  write_file("x.csv", @csv())
+  var arguments = "--jumps x.csv"
+  for at, log in @logs {
+    // A correction's file can come before or after its original's, by name and on the command line.
+    name = "{(at * 7 + 5) % 17}.xml"
+    write_file(name, log.xml())
+    arguments = if at % 2 == 0 { "{arguments} {name}" } else { "{name} {arguments}" }
+  }
+
+  arguments
+}
+
+fn World.csv(self) -> Text {
   "station,time\n" + @jumps.map(jump => "{jump.site.code},{jump.when.written()}\n").join("")
 }
 
-pub fn LogFile.xml(self) -> Text {
+fn LogFile.xml(self) -> Text {
   var text = "<stationLog station='{@site.code}' utcOffset='+0{@hours_east}:00'>\n"
   if @step is some(step) {
     text.add("<position latitude='36' longitude='{140.0 + 0.3 * F64(step)}'/>\n")
