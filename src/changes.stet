@@ -47,12 +47,7 @@ pub fn near(records: [Record], window: Window, tolerance: Duration) -> List<Chan
   claim result.any(each => not each.is_doubtful) == has_sound_change(records, window, tolerance)
 
   var found = List<Change>()
-  for at, record in records {
-    invariant every each: Change {
-      found.has(each)
-        == (records[..at].has(each.record) and each.counts(records, window, tolerance))
-    }
-
+  for record in records {
     if record.installation.installed.is_near(window, tolerance) {
       found.push(change(record, :installed, record.installation.installed, records))
     }

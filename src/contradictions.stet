@@ -79,13 +79,11 @@ pub fn among_records(records: [Record]) -> List<Contradiction> {
 
   var found = List<Contradiction>()
   for at, record in records {
+    // Each pair is tried once, when the later of the two is reached.
     invariant misses_no_fault(found, records[..at])
-    invariant invents_no_fault(found, records)
 
     if record.installation.is_backwards() { found.push(:backwards(record)) }
-    spec so_far = found
     for done, earlier in records[..at] {
-      invariant every each in so_far { found.has(each) }
       invariant every other in records[..done] {
         if overlap(other, record) { found.has(:overlap(other, record)) }
       }

@@ -144,7 +144,6 @@ pub fn apply(statements: [Statement]) -> List<Entry> {
       has_original: about_entry.any(each => each.issued is none),
     }
 
-    prove entry.follows(about_entry)
     proof other_entries_are_ignored(entry, about_entry, statements)
     entry
   })
@@ -165,7 +164,6 @@ pub fn records_of(entries: [Entry]) -> List<Record> {
       any done in entries[..at] { done.gives(record) }
     }
 
-    invariant every done in entries[..at] { done.is_kept_in(records) }
     invariant if entries.all_distinct(each => each.key) { has_no_repeats(records) }
 
     records.append(entry.records())

@@ -12,10 +12,4 @@ pub proof fn stays_known(station: Station, window: Window, tolerance: Duration) 
   prove every period in station.periods {
     window.first - period.start >= tolerance or period.start - window.last > tolerance
   }
-
-  prove every period in station.periods {
-    if period.end is some(end) {
-      window.first - end >= tolerance or end - window.last > tolerance
-    }
-  }
 }

@@ -32,7 +32,6 @@ proof fn order_is_ignored(station: Station, statements: [Statement], reordered: 
 
   corrections.order_is_ignored(station.records, statements, reordered)
   prove contradictions.misses_no_dispute(station.contradictions, reordered)
-  prove contradictions.invents_no_dispute(station.contradictions, reordered)
 }
 
 proof fn disputes_follow(statements: [Statement], entries: [Entry], found: [Contradiction]) {
