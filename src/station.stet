@@ -20,7 +20,9 @@ pub type Station {
   // What's proved of `timeline.periods` holds for every station.
   claim @periods == timeline.periods(@records)
 
+  // What two logs both say counts once.
   claim equipment.has_no_repeats(@records)
+  claim @positions.all_distinct(position => position)
 
   // The contradictions are all those among its records and its positions.
   claim contradictions.misses_no_fault(@contradictions, @records)
