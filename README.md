@@ -67,21 +67,54 @@ different positions. Each jump gets the first label that fits:
 | `incomplete_log` | No change is recorded, but the log is missing, or has a gap or a conflict then. |
 
 ## What's proved, and what's tested
-These are proved for every input:
-- A station's periods never overlap, and each begins where the one before it ends.
-- At every moment, a period lists exactly the records that may hold then. So no gap is filled, and no
-  record is dropped in favor of another. Equipment is only `known` if it's the one candidate and is
-  surely there, and two of a kind that are both surely there are a `conflict`.
-- A date covers every moment of its local day. Two events count as coinciding exactly when some reading
-  of their dates brings them within the tolerance.
-- Every jump gets a label, which is `shared` exactly when a neighbor's jump coincides with it. It's
-  never `maintenance` if a coinciding jump is at any other station that isn't known to be far away.
-  Working out which stations are near or far is only tested.
-- A jump that isn't shared is `maintenance` or `possible_maintenance` exactly when a change in its
-  station's records coincides with it. The choice between those two is otherwise only tested.
-- Of the statements about one entry, none that's been replaced is used, and every other version is
-  kept. Gathering those statements from the logs, and deciding which replaces which, are only tested.
+The proofs start from the logs and jumps once they're read, and stop at the findings before they're
+printed. They hold for every input on which the program finishes, and don't say that it always does.
 
-Also only tested are reading the XML, the CSV and their times, the list of contradictions, the choice
-between `unexplained` and `incomplete_log`, and both reports. Timelines and labels are compared with
-slow models, and a script runs a network of 1,300 stations. The tests use made-up logs, and no real ones.
+**Dates**
+- A date with no time is read as every moment of its local day. Two events count as coinciding exactly
+  when some reading of their dates brings them within the tolerance.
+
+**Corrections**
+- A correction replaces its entry's original, and another correction of that entry exactly when it was
+  issued later, however their dates are read.
+- In whatever order the logs come, a station's records are just what its own logs say that hasn't been
+  replaced or withdrawn. A record is disputed exactly when a different version stands too, or it has no
+  original. An undisputed entry counts once, however often it's repeated.
+
+**Timelines**
+- A station's periods never overlap, and each begins where the one before it ends, at the time of a
+  change or at the start or end of its day.
+- At every moment, a period lists exactly the records that may hold then. So no gap is filled, and no
+  record is dropped in favor of another.
+- Equipment is a `gap` exactly when it has no record, `known` when it has just one, which is undisputed
+  and surely there, and a `conflict` when one is disputed or two overlap however their dates are read.
+  So an undisputed swap on one date is `uncertain`.
+
+**Contradictions**
+- Every contradiction of the five kinds above is listed, and none is made up. Entries are compared two
+  at a time.
+- Each record is either in some period or listed as backwards. Each `conflict` comes from a dispute or
+  an overlap that's listed.
+
+**Neighbors**
+- Two stations are neighbors exactly when all the positions in their logs are within the radius of each
+  other, and far apart when all are beyond it. One with no log or no position is neither. The distance
+  between two positions is only tested.
+
+**Jumps**
+- Every jump gets exactly the label that the table above gives it. So it's never `maintenance` if a
+  coinciding jump is at any other station that isn't known to be far away.
+- An `unexplained` jump has all its equipment `known` for its whole day or instant, and for the
+  tolerance on either side.
+- Whatever its label, it comes with every nearby change, every coinciding jump at a neighbor or an
+  unknown distance, and every neighbor that was running and stayed still, and with no others.
+
+**Only tested** are:
+- Reading the XML, the CSV, offsets and times of day, and passing on the files and options.
+- Distances, which are compared with another formula to within a meter.
+- The order of the lists of stations, records, contradictions and evidence, that nothing else is in one
+  twice, and which positions are quoted when logs disagree.
+- Both reports. On drawn logs, corrections, positions and jumps, the JSON is compared with a
+  [slow model](src/model.tests), and the text with the JSON.
+
+A script also runs a network of 1,300 stations. The tests use made-up logs, and no real ones.
