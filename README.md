@@ -67,8 +67,9 @@ different positions. Each jump gets the first label that fits:
 | `incomplete_log` | No change is recorded, but the log is missing, or has a gap or a conflict then. |
 
 ## What's proved, and what's tested
-The proofs start from the logs and jumps once they're read, and stop at the findings before they're
-printed. They hold for every input on which the program finishes, and don't say that it always does.
+Apart from dates, the proofs start from the logs and jumps once they're read. They stop at the findings,
+before those are printed. They hold for every input on which the program finishes, and don't say that
+it always does.
 
 **Dates**
 - A date with no time is read as every moment of its local day. Two events count as coinciding exactly
@@ -112,8 +113,8 @@ printed. They hold for every input on which the program finishes, and don't say 
 **Only tested** are:
 - Reading the XML, the CSV, offsets and times of day, and passing on the files and options.
 - Distances, which are compared with another formula to within a meter.
-- The order of the lists of stations, records, contradictions and evidence, that nothing else is in one
-  twice, and which positions are quoted when logs disagree.
+- The order of the stations, records, contradictions and evidence, that no contradiction or piece of
+  evidence is given twice, and which positions are quoted when logs disagree.
 - Both reports. On drawn logs, corrections, positions and jumps, the JSON is compared with a
   [slow model](src/model.tests), and the text with the JSON.
 
