@@ -120,6 +120,15 @@ test "--json gives the same findings, with times in UTC" with scenarios {
   })
 }
 
+test "a jump is shared with a neighbor's that's in another list" with scenarios {
+  with_tool(() => {
+    write_file("x.csv", "station,time\nLAKE,2003-06-12\n")
+    write_file("y.csv", "time,station\n2003-06-12,HILL\n")
+    lines = run_command("hill.xml lake.xml --jumps x.csv --jumps y.csv").stdout.lines()
+    expect lines.has("  LAKE 2003-06-12: shared") and lines.has("  HILL 2003-06-12: shared")
+  })
+}
+
 test "a bad list of jumps stops the run" with scenarios {
   with_tool(() => {
     write_file("x.csv", "station,time\n,2003-06-12\n")
