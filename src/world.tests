@@ -30,12 +30,13 @@ pub type Id = first | second | third
 pub data Said { kind: Kind, id: Id, issued: When? = none, stay: Stay? }
 
 pub data LogFile { site: Site, step: Step? = none, hours_east: Int = 9, said: List<Said> = [] }
-pub data Listed { site: Site, when: When }
-pub data World { logs: List<LogFile>, jumps: List<Listed> }
+pub data Listed { site: Site, when: When, list: Int }
+pub data World { logs: List<LogFile>, jumps: List<Listed>, last_list: Int = 0 }
 
 pub type Edit =
   | swap(Site, Kind, When)  // and the station jumps then
   | jump(Site, When)
+  | start_jump_list
   | add_entry(Site, Kind, Id, Stay)
   | correct(Site, Kind, Id, issued: When, Stay?, is_in_utc: Bool)
   | forget_kind(Site, Kind)
@@ -60,13 +61,14 @@ pub fn World.after(edits: [Edit]) -> World {
 fn World.apply(edit self, change: Edit) {
   match change {
     :swap(site, kind, when) => {
-      @jumps.push(Listed { site, when })
+      @jumps.push(Listed { site, when, list: @last_list })
       edit log = @logs.first_where(each => each.site == site) else return
       log.said.retain(each => each.kind != kind)
       log.said.push(Said { kind, id: :first, stay: Stay { removed: when } })
       log.said.push(Said { kind, id: :second, stay: Stay { installed: when } })
     }
-    :jump(site, when) => @jumps.push(Listed { site, when })
+    :jump(site, when) => @jumps.push(Listed { site, when, list: @last_list })
+    :start_jump_list => @last_list += 1
     :add_entry(site, kind, id, stay) =>
       @logs.push(LogFile { site, said: [Said { kind, id, stay }] })
     :correct(site, kind, id, issued, stay, is_in_utc) => @logs.push(LogFile {
@@ -98,8 +100,13 @@ pub fn When.written(self) -> Text {
 
 // Writes the world's files, and returns the arguments that name them.
 pub fn World.write_files(self) -> Text {
-  write_file("x.csv", @csv())
-  var arguments = "--jumps x.csv"
+  var options = List<Text>()
+  for list in 0..=@last_list {
+    write_file("{list}.csv", @csv(list))
+    options.push("--jumps {list}.csv")
+  }
+
+  var arguments = options.join(" ")
   for at, log in @logs {
     // A correction's file can come before or after its original's, by name and on the command line.
     name = "{(at * 7 + 5) % 17}.xml"
@@ -110,8 +117,9 @@ pub fn World.write_files(self) -> Text {
   arguments
 }
 
-fn World.csv(self) -> Text {
-  "station,time\n" + @jumps.map(jump => "{jump.site.code},{jump.when.written()}\n").join("")
+fn World.csv(self, list: Int) -> Text {
+  listed = @jumps.filter(jump => jump.list == list)
+  "station,time\n" + listed.map(jump => "{jump.site.code},{jump.when.written()}\n").join("")
 }
 
 fn LogFile.xml(self) -> Text {
