@@ -14,7 +14,7 @@ That prints [this report](test/expected/report.txt).
 
 | Option | Meaning |
 |-|-|
-| `--jumps FILE` | The jumps to label. Without it, you get just the timelines and contradictions. |
+| `--jumps FILE` | The jumps to label. Repeat it to combine several lists. Without it, you get just the timelines and contradictions. |
 | `--within 24h` | How far apart a jump can be from a change, or from a neighbor's jump, and still coincide. |
 | `--radius-km 50` | How far apart neighbors can be. |
 | `--json` | Print the findings as JSON, with the timelines and changes in UTC. |

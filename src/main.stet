@@ -1,4 +1,4 @@
-// station-history [--jumps FILE] [--json] LOG...
+// station-history [--jumps FILE]... [--json] LOG...
 //
 // Reads the files, and prints the report. The other modules have the rules.
 import cli
@@ -15,7 +15,7 @@ import ./text_report
 // Builds equipment timelines from stations' XML logs, and labels jumps in their positions.
 data Options {
   logs: LogFiles,
-  jumps: cli.File?,          // a CSV list of jumps, with the columns station and time
+  jumps: List<cli.File>,     // a CSV list of jumps, with the columns station and time (repeatable)
   within: Tolerance = 24h,   // how far apart two events can be and still coincide
   radius_km: Radius = 50.0,  // how far apart neighbors can be
   json: Bool,                // print JSON in place of text
@@ -46,13 +46,16 @@ fn read_jumps(file: cli.File) -> List<Jump> {
 // One bad file stops the run, since the log that was skipped might hold a correction.
 fn report(options: Options) -> Text {
   stations = station.from_logs(options.logs.map(file => read_log(file)))
-  jumps = options.jumps.map(
-    file => labels.label_all(
-      read_jumps(file),
+  jumps = if options.jumps.is_empty() {
+    none
+  } else {
+    labels.label_all(
+      options.jumps.flat_map(file => read_jumps(file)),
       Network.new(stations, options.radius_km),
       options.within,
     )
-  )
+  }
+
   if options.json { json_report.write(stations, jumps) } else { text_report.write(stations, jumps) }
 }
 
