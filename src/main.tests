@@ -129,6 +129,15 @@ test "a jump is shared with a neighbor's that's in another list" with scenarios 
   })
 }
 
+test "a code with a full-width space after it is one station in a log and a list" with scenarios {
+  with_tool(() => {
+    write_file("x.xml", lake.replace("LAKE", "LAKE\u{3000}"))
+    write_file("x.csv", "station,time\nLAKE\u{3000},2003-06-12\nHILL,2003-06-12\n")
+    lines = run_command("hill.xml x.xml --jumps x.csv").stdout.lines()
+    expect lines.has("  LAKE 2003-06-12: shared") and lines.has("  HILL 2003-06-12: shared")
+  })
+}
+
 test "a bad list of jumps stops the run" with scenarios {
   with_tool(() => {
     write_file("x.csv", "station,time\n,2003-06-12\n")
