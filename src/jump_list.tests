@@ -8,6 +8,37 @@ test "columns are found by name, and times are in UTC unless they say otherwise"
   ]
 }
 
+fn all_spaces() -> List<Char> {
+  var spaces = List<Char>()
+  for code in 0..=0xffff {
+    if Char.of(u32(code)) is some(char) and char.is_space() { spaces.push(char) }
+  }
+
+  spaces
+}
+
+test "a list and a log ignore the same spaces around a name, a code and a time" {
+  space = each(all_spaces())
+  code = "{space}tskb{space}"
+  date = "{space}2011-03-11{space}"
+  log = station_log.parse(
+    "a.xml",
+    """
+      <stationLog station="{code}" utcOffset="Z">
+        <mounts><mount id="1"><model>M</model><installed>{date}</installed></mount></mounts>
+      </stationLog>
+      """,
+  )
+  expect log.station == "TSKB" and log.statements[0].installation?.installed == on("2011-03-11")
+
+  list = """
+    "{space}station","time{space}","{space}up_mm{space}"
+    "{code}","{date}",4
+    """
+  expect parse(list)
+    == [Jump { station: "TSKB", time: "2011-03-11", window: on("2011-03-11"), up_mm: 4.0 }]
+}
+
 fn refusal(text: Str) -> Text {
   _ = parse(text) catch e { return "{e.line}: {e.message}" }
   "accepted"
