@@ -26,7 +26,8 @@
 
 ## Other rules
 - One unreadable or malformed file stops the run, with no report. It might have held a correction.
-- Station codes ignore ASCII case. Entry ids don't.
+- Station codes ignore ASCII case. Entry ids don't. Spaces around a code, a time or a column's name
+  are ignored, even full-width ones.
 - A later log doesn't replace an earlier one. Only a correction does, so an entry that's the same in
   both counts once, and one that differs is a contradiction.
 - Corrections that may have been issued at the same time, such as on one day, both stand.

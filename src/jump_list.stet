@@ -1,5 +1,6 @@
 // Reads the CSV list of position jumps.
 import csv
+import unicode
 import ./station_log { station_code }
 import ./window { Window }
 
@@ -39,7 +40,7 @@ pub fn parse(text: Str) -> List<Jump> {
 
 fn read_rows(text: Str) -> List<Jump> {
   var reader = csv.named_reader(text, ',')
-  reader.rename_columns(name => name.trim().lower_ascii())
+  reader.rename_columns(name => unicode.trim(name).lower_ascii())
   if not reader.names.has("station") or not reader.names.has("time") {
     fail BadList { line: 1, message: "the first row must name the columns station and time" }
   }
@@ -47,11 +48,12 @@ fn read_rows(text: Str) -> List<Jump> {
   options = csv.RecordOptions { allow_missing: ["east_mm", "north_mm", "up_mm"], trim_cells: true }
   var jumps = List<Jump>()
   while reader.next() {
-    Row { station, time, east_mm, north_mm, up_mm } = reader.decode<Row>(options)
+    Row { station, time: time_cell, east_mm, north_mm, up_mm } = reader.decode<Row>(options)
     if station.is_blank() {
       fail BadList { line: reader.line, message: "the station is missing" }
     }
 
+    time = unicode.trim(time_cell)
     when = Window.parse(time, 0)
       else fail BadList { line: reader.line, message: window.not_a_time(time) }
     jumps.push(Jump {

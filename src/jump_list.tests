@@ -8,13 +8,14 @@ test "columns are found by name, and times are in UTC unless they say otherwise"
   ]
 }
 
+// XML has no vertical tab or form feed.
 fn all_spaces() -> List<Char> {
   var spaces = List<Char>()
   for code in 0..=0xffff {
     if Char.of(u32(code)) is some(char) and char.is_space() { spaces.push(char) }
   }
 
-  spaces
+  spaces.filter(char => char is not '\u{b}' | '\u{c}')
 }
 
 test "a list and a log ignore the same spaces around a name, a code and a time" {

@@ -3,6 +3,7 @@
 // Whatever isn't understood is refused. If a misspelled <removed> were skipped, its antenna would
 // seem to be installed forever.
 import time
+import unicode
 import ./equipment { EntryKey, Equipment, Installation, Kind, Source, Statement }
 import ./position { Latitude, Longitude, Position }
 import ./window { Window }
@@ -20,7 +21,7 @@ pub data StationLog {
 }
 
 // Station codes are written in either case, and TSKB and tskb are the same station.
-pub fn station_code(text: Str) -> Text { text.trim().upper_ascii() }
+pub fn station_code(text: Str) -> Text { unicode.trim(text).upper_ascii() }
 
 // `file` is the name by which reports refer to this log.
 pub fn parse(file: Str, document: [u8]) -> StationLog {
