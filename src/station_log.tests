@@ -74,6 +74,14 @@ test refusal {
   "2012-01-05", "2012-02-30"                     => "7: expected a date or a time, such as 2011-03-11 or 2011-03-11T14:46:18, not '2012-02-30'"
 }
 
+test "a removal isn't skipped for being in a prefixed attribute or a mistyped tag" {
+  expect refusal("<removed/>", `<removed xmlns:g="urn:g" g:on="2002-01-01"/>`)
+    == "4: <removed> can only hold text"
+  expect refusal("<mount ", `<mount xmlns:g="urn:g" g:removed="2002-01-01" `)
+    == "4: <mount> can't have the attribute urn:g:removed"
+  expect refusal("<removed/>", "<!removed 2002-01-01>") == "4: expected a comment or CDATA after <!"
+}
+
 test "a position that isn't a number is refused" {
   expect refusal("36.1", each("NaN", "nan", "inf", "1e999")).starts_with("2: latitude must be")
 }
