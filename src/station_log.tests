@@ -97,3 +97,18 @@ test "a damaged log is read or refused at one of its lines" (position: u16, byte
 
   expect log.statements.size == 3
 }
+
+test "whatever doesn't belong in a log is refused, in every tag and after it" {
+  name = each("", "g:", "undeclared:") + each("stray", "id", "removed")
+  (inside, after) =
+    each((" {name}='2002-01-01'", ""), ("", "<{name}>?</{name}>"), ("", "<!{name} 2002-01-01>"))
+  declared = sample.replace("<stationLog ", "<stationLog xmlns:g='urn:g' ")
+  expect parse("a.xml", declared).statements.size == 3
+
+  for at, byte in declared.bytes {
+    if byte != '>' { continue }
+    end = if declared[at - 1] == '/' { at - 1 } else { at }
+    document = "{declared[..end]}{inside}{declared[end..at + 1]}{after}{declared[at + 1..]}"
+    expect parse("a.xml", document) fails Malformed { .. }
+  }
+}
