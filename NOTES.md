@@ -26,6 +26,8 @@
 
 ## Other rules
 - One unreadable or malformed file stops the run, with no report. It might have held a correction.
+- In a log, comments, processing instructions, a DOCTYPE, elements' prefixes, and `xmlns`, `xml:` and
+  `xsi:` attributes are ignored.
 - Station codes ignore ASCII case. Entry ids don't. Spaces around a code, a time or a column's name
   are ignored, even full-width ones.
 - A later log doesn't replace an earlier one. Only a correction does, so an entry that's the same in

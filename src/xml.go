@@ -74,6 +74,12 @@ func readContent(decoder *xml.Decoder, parent *Element, depthLeft Int) error {
 		switch token := token.(type) {
 		case xml.CharData:
 			text.Write(token)
+		case xml.Directive:
+			// The decoder takes any <!...> for a directive, wherever it is.
+			isBeforeRoot := parent.Name == "" && len(parent.Children) == 0
+			if !isBeforeRoot || !bytes.HasPrefix(token, []byte("DOCTYPE")) {
+				return errors.New("expected a comment or CDATA after <!")
+			}
 		case xml.StartElement:
 			if depthLeft == 0 {
 				return fmt.Errorf("<%s> is nested too deeply", token.Name.Local)
@@ -90,12 +96,22 @@ func readContent(decoder *xml.Decoder, parent *Element, depthLeft Int) error {
 	}
 }
 
+// Attributes in these namespaces describe the document, and say nothing about a station.
+var isAboutXML = map[string]bool{
+	"xmlns":                                true,
+	"http://www.w3.org/XML/1998/namespace": true,
+	"http://www.w3.org/2001/XMLSchema-instance": true,
+}
+
 func attributes(start xml.StartElement) ([]Attribute, error) {
 	var kept []Attribute
 	seen := map[string]bool{}
 	for _, attribute := range start.Attr {
-		name := attribute.Name.Local
-		if attribute.Name.Space != "" || name == "xmlns" {
+		name, space := attribute.Name.Local, attribute.Name.Space
+		if space != "" {
+			name = space + ":" + name
+		}
+		if name == "xmlns" || isAboutXML[space] {
 			continue
 		}
 		if seen[name] {

@@ -2,7 +2,8 @@
 
 pub data Attribute { name: Text, value: Text }
 
-// Names have no prefix, and attributes in a namespace, such as xsi:schemaLocation, are left out.
+// An element's name has no prefix, and an attribute's begins with its namespace if it has one.
+// XML's own attributes, such as xmlns, xml:lang and xsi:schemaLocation, are left out.
 pub data Element {
   name: Text,
   line: Int,

@@ -1,15 +1,19 @@
 const sample = """
   <?xml version="1.0" encoding="UTF-8"?>
-  <!-- a comment -->
+  <!DOCTYPE log><!-- a comment -->
   <g:log xmlns:g="urn:g" xmlns="urn:d" g:id="other" id=" 7 ">
-    <name>\u{3000}つくば &amp; <![CDATA[<2>]]> </name>
+    <name xmlns:s="http://www.w3.org/2001/XMLSchema-instance" s:nil="false"
+      xml:lang="ja">\u{3000}つくば &amp; <![CDATA[<2>]]> </name>
   </g:log>
   """
 
 test "a document is read as a tree, with or without a byte-order mark" {
   root = Xml.parse(each("", "\u{feff}") + sample, 2)
   name = Element { name: "name", line: 4, attributes: [], text: "つくば & <2>", children: [] }
-  attributes: List<Attribute> = [Attribute { name: "id", value: "7" }]
+  attributes: List<Attribute> = [
+    Attribute { name: "urn:g:id", value: "other" },
+    Attribute { name: "id", value: "7" },
+  ]
   expect root == Element { name: "log", line: 3, attributes, text: "", children: [name] }
   expect root.attribute("id") == "7" and root.attribute("name") is none
 }
@@ -20,14 +24,16 @@ fn refusal(document: Str) -> Text {
 }
 
 test refusal {
-  ""                   => "1: expected one root element, and no text outside it"
-  "<a/><a/>"           => "1: expected one root element, and no text outside it"
-  "<a/>b"              => "1: expected one root element, and no text outside it"
-  "<a>\n<b>"           => "2: unexpected EOF"
-  "<a/></a>"           => "1: unexpected end element </a>"
-  "<a>\n\n</b>"        => "3: element <a> closed by </b>"
-  "<a b='1' b='2'/>"   => "1: the attribute b is repeated"
-  "<a><b><c/></b></a>" => "1: <c> is nested too deeply"
+  ""                    => "1: expected one root element, and no text outside it"
+  "<a/><a/>"            => "1: expected one root element, and no text outside it"
+  "<a/>b"               => "1: expected one root element, and no text outside it"
+  "<a>\n<b>"            => "2: unexpected EOF"
+  "<a/></a>"            => "1: unexpected end element </a>"
+  "<a>\n\n</b>"         => "3: element <a> closed by </b>"
+  "<!b><a/>"            => "1: expected a comment or CDATA after <!"
+  "<a><!DOCTYPE a></a>" => "1: expected a comment or CDATA after <!"
+  "<a b='1' b='2'/>"    => "1: the attribute b is repeated"
+  "<a><b><c/></b></a>"  => "1: <c> is nested too deeply"
   "<!DOCTYPE a [<!ENTITY e SYSTEM 'secret'>]><a>&e;</a>" => "1: invalid character entity &e;"
   "<?xml version='1.0' encoding='Shift_JIS'?><a/>" =>
     "1: only UTF-8 is read, so convert the file and its declaration"
