@@ -63,6 +63,32 @@ test "each kind of contradiction is shown with its evidence" with scenarios {
   })
 }
 
+test "a one-day stay is a contradiction if two others fill that day between them" with scenarios {
+  with_tool(() => {
+    write_file(
+      "x.xml",
+      """
+        <stationLog station="X" utcOffset="Z"><antennas>
+          <antenna id="a"><model>A</model><installed>2001-01-01</installed><removed>2005-06-01T12:00:00</removed></antenna>
+          <antenna id="b"><model>B</model><installed>2005-06-01T12:00:00</installed></antenna>
+          <antenna id="c"><model>C</model><installed>2005-06-01</installed><removed>2005-06-01</removed></antenna>
+          <antenna id="d"><model>D</model><installed>2000-01-01</installed><removed>2001-01-01</removed></antenna>
+        </antennas></stationLog>
+        """,
+    )
+    (timeline, listed) = run_command("x.xml").stdout.cut_text("\n\n")
+    expect listed == """
+      Contradictions: 1
+        X: antenna c is left no time by the other entries
+          x.xml:4: C, installed 2005-06-01Z, removed 2005-06-01Z
+          x.xml:2: A, installed 2001-01-01Z, removed 2005-06-01T12:00:00Z
+          x.xml:3: B, installed 2005-06-01T12:00:00Z, not removed
+
+      """
+    expect timeline.count("conflict   C [c]") == 2 and timeline.count("conflict") == 4
+  })
+}
+
 // Returns the label of each jump in the example.
 fn labels_with(options: Str) -> Text {
   output = run_command("hill.xml lake.xml --jumps jumps.csv {options}".trim()).stdout
