@@ -71,6 +71,8 @@ table When   | text: Str {
   second_day | "2010-01-02"
   noon       | "2010-01-02T12:00:00"
   third_day  | "2010-01-03"
+  evening    | "2010-01-02T21:00:00"
+  japans_day | "2010-01-02+09:00"
 }
 
 type Stays = List<(Kind, When, When?)> where it.size <= 6
@@ -90,5 +92,57 @@ test "every record stays visible, and the timeline and the list agree on conflic
   for kind in Kind.all {
     is_listed = station.contradictions.any(each => each is :overlap(a, _) and a.key.kind == kind)
     expect is_listed == station.periods.any(period => period.status(kind) is :conflict)
+  }
+}
+
+data Stay { installed: When, removed: When? }
+
+// Returns the first moment at or after `start` that this could mean.
+fn When.first_from(self, start: Moment) -> Moment? {
+  window = on(@text)
+  first = max(window.first, start)
+  if first <= window.last { first } else { none }
+}
+
+// Tries every order of the stays, and has each come and go as early as its dates allow.
+fn can_take_turns(stays: [Stay], free_from: Moment) -> Bool {
+  for at, stay in stays {
+    put_in = stay.installed.first_from(free_from) else continue
+    removed = stay.removed else {
+      if stays.size == 1 { return true }
+      continue
+    }
+
+    gone = removed.first_from(put_in + 1m) else continue
+    if can_take_turns(stays[..at] + stays[at + 1..], gone) { return true }
+  }
+
+  stays.is_empty()
+}
+
+fn expect_right_verdict(stays: [Stay]) {
+  var records = List<Record>()
+  for at, stay in stays {
+    records.push(record(:antenna, "{at}", stay.installed.text, stay.removed?.text))
+  }
+
+  found = only_station([log_of("TSKB", records)]).contradictions
+  expect found.is_empty() == can_take_turns(stays, Moment.epoch())
+}
+
+type Extras = List<Stay> where it.size <= 2
+
+// Stays that were all drawn would nearly always clash, so two of them are a swap.
+test "a log has no contradiction exactly when all its entries can be true together" (
+  start: When,
+  end: When?,
+  extras: Extras,
+) {
+  for swapped in When.all {
+    pair = [Stay { installed: start, removed: swapped }, Stay { installed: swapped, removed: end }]
+    expect_right_verdict(pair + extras)
+    for installed in When.all {
+      for removed in When.all { expect_right_verdict(pair + [Stay { installed, removed }]) }
+    }
   }
 }
