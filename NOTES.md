@@ -12,9 +12,6 @@
   size or direction, and even if both stations were serviced. That errs toward a second look.
 - **Is the jump list complete?** It's taken to be. A neighbor that was running and has no jump in
   the list counts as having stayed still.
-- **Should three entries that can't all fit be a contradiction, if any two of them can?** Say that
-  one antenna replaces another at noon, and a third is installed and removed on that date. Entries
-  are compared two at a time, so the timeline shows them all as `uncertain`, and none is listed.
 
 ## Rules that must always hold
 1. A station's periods never overlap, and no time between them goes missing.
@@ -38,6 +35,8 @@
   and its dates alone can make a jump `possible_maintenance`, but not `maintenance`.
 - Two entries overlap only if no reading of their dates avoids it, so a swap on one date doesn't. A
   reading has to put each entry's removal after its installation.
+- An entry is left no time only by undisputed entries, of which none overlaps it alone. Its changes
+  and theirs then count as contradicted.
 - Putting the same equipment back under a new id starts a period, and counts as maintenance.
 - A timeline starts at the first installation. After the last removal, it goes on as a gap.
 - Timelines are shown at the offset of the station's logs, or in UTC if those differ. A boundary

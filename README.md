@@ -54,7 +54,8 @@ A period includes its start and not its end. In each, the antenna, the receiver 
 | `gap` | Nothing is recorded. |
 | `conflict` | The records contradict each other. All are listed. |
 
-The contradictions are entries that overlap, an entry that isn't removed after it's installed,
+The contradictions are entries that overlap, an entry that several others leave no time for (it came
+and went on a date that they fill between them), an entry that isn't removed after it's installed,
 versions of an entry of which none is the latest, a correction with no original, and logs that give
 different positions. Each jump gets the first label that fits:
 
@@ -88,14 +89,14 @@ it always does.
 - At every moment, a period lists exactly the records that may hold then. So no gap is filled, and no
   record is dropped in favor of another.
 - Equipment is a `gap` exactly when it has no record, `known` when it has just one, which is undisputed
-  and surely there, and a `conflict` when one is disputed or two overlap however their dates are read.
-  So an undisputed swap on one date is `uncertain`.
+  and surely there, and a `conflict` when one is disputed or left no time, or two overlap however their
+  dates are read. Otherwise it's `uncertain`, as for a plain swap on one date.
 
 **Contradictions**
-- Every contradiction of the five kinds above is listed, and none is made up. Entries are compared two
-  at a time.
-- Each record is either in some period or listed as backwards. Each `conflict` comes from a dispute or
-  an overlap that's listed.
+- Every contradiction of the six kinds above is listed, and none is made up. That a log with none of
+  them can all be true is only tested.
+- Each record is either in some period or listed as backwards. Each `conflict` comes from a dispute,
+  an overlap or a lack of time that's listed.
 
 **Neighbors**
 - Two stations are neighbors exactly when all the positions in their logs are within the radius of each

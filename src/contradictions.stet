@@ -1,5 +1,6 @@
 // Finds what a station's logs say that can't all be true.
 import ./corrections { Entry }
+import ./crowding
 import ./equipment { Record, Source, Statement }
 import ./position { Position }
 
@@ -8,6 +9,7 @@ pub type Contradiction =
   | no_original(Entry)
   | backwards(Record)
   | overlap(Record, Record)
+  | crowded_out(Record, by: List<Record>)
   | rival_positions(List<(Position, Source)>)
 
 // Every entry whose standing versions disagree is listed, and so is every one with no original.
@@ -75,6 +77,14 @@ pub spec fn invents_no_fault(found: [Contradiction], records: [Record]) -> Bool 
 
 pub fn among_records(records: [Record]) -> List<Contradiction> {
   claim misses_no_fault(result, records) and invents_no_fault(result, records)
+  claim lists_crowding(result, records)
+  claim every each in result { each is :backwards(_) | :overlap(_, _) | :crowded_out(_, _) }
+
+  find_faults(records) + find_crowding(records)
+}
+
+fn find_faults(records: [Record]) -> List<Contradiction> {
+  claim misses_no_fault(result, records) and invents_no_fault(result, records)
   claim every each in result { each is :backwards(_) | :overlap(_, _) }
 
   var found = List<Contradiction>()
@@ -116,9 +126,40 @@ fn overlap(a: Record, b: Record) -> Bool {
     and a.installation.clashes_with(b.installation)
 }
 
+// Just the records that are crowded out are listed as that, each with all its competitors.
+pub spec fn lists_crowding(found: [Contradiction], records: [Record]) -> Bool {
+  (every record in records {
+    if crowding.is_crowded_out(record, records) {
+      any each in found { each is :crowded_out(named, _) and named == record }
+    }
+  })
+    and every each in found {
+      if each is :crowded_out(record, others) {
+        records.has(record)
+          and crowding.is_crowded_out(record, records)
+          and others == records.filter(other => crowding.competes(other, record))
+      }
+    }
+}
+
+fn find_crowding(records: [Record]) -> List<Contradiction> {
+  claim lists_crowding(result, records)
+  claim every each in result { each is :crowded_out(_, _) }
+
+  records
+    .filter(record => crowding.is_crowded_out(record, records))
+    .map(
+      record => Contradiction.crowded_out(
+        record,
+        records.filter(other => crowding.competes(other, record)),
+      )
+    )
+}
+
 spec fn Contradiction.names(self, record: Record) -> Bool {
   match self {
     :backwards(named) => named == record
+    :crowded_out(named, others) => named == record or others.has(record)
     :overlap(a, b) => a == record or b == record
     else => false
   }
@@ -130,7 +171,8 @@ pub fn involve(record: Record, records: [Record]) -> Bool {
   claim every found: List<Contradiction> {
     if records.has(record)
         and misses_no_fault(found, records)
-        and invents_no_fault(found, records) {
+        and invents_no_fault(found, records)
+        and lists_crowding(found, records) {
       result == (record.is_disputed or any each in found { each.names(record) })
     }
   }
@@ -138,4 +180,8 @@ pub fn involve(record: Record, records: [Record]) -> Bool {
   record.is_disputed
     or record.installation.is_backwards()
     or records.any(other => overlap(record, other))
+    or records.any(
+      other => (other == record or crowding.competes(record, other))
+        and crowding.is_crowded_out(other, records)
+    )
 }

@@ -57,9 +57,13 @@ spec fn Installation.removed_after(self, moment: Moment, taken_out: Moment) -> B
 
 // One way to read a stay's dates: its first moment, and the first at which it was gone. That's the
 // next midnight for a removal at the very end of its day.
-data Reading { put_in: Moment, gone: Moment? }
+pub data Reading { put_in: Moment, gone: Moment? }
 
-spec fn Installation.allows(self, reading: Reading) -> Bool {
+pub spec fn Reading.has(self, moment: Moment) -> Bool {
+  @put_in <= moment and not (@gone is some(gone) and gone <= moment)
+}
+
+pub spec fn Installation.allows(self, reading: Reading) -> Bool {
   @installed.has(reading.put_in) and match (@removed, reading.gone) {
     (some(removed), some(gone)) => reading.put_in < gone and removed.first <= gone <= removed.end()
     (none, none) => true
@@ -104,17 +108,23 @@ pub fn Installation.clashes_with(self, other: Installation) -> Bool {
 fn Installation.may_precede(self, other: Installation) -> Bool {
   claim if not @is_backwards() and not other.is_backwards() { result == @can_be_read_before(other) }
 
-  // Nothing is removed until after it's installed, which can rule out part of a date's day.
-  removed = @removed else return false
-  earliest_out = max(removed.first, @installed.first + 1us)
-  var latest_in = other.installed.last
-  if other.removed is some(removal) { latest_in = min(latest_in, removal.end() - 1us) }
+  earliest_out = @earliest_out() else return false
 
   // These are the readings that leave the most room between the two.
   prove @is_backwards() or @allows(Reading { put_in: @installed.first, gone: earliest_out })
   prove other.is_backwards()
-    or other.allows(Reading { put_in: latest_in, gone: other.removed?.end() })
-  earliest_out <= latest_in
+    or other.allows(Reading { put_in: other.latest_in(), gone: other.removed?.end() })
+  earliest_out <= other.latest_in()
+}
+
+// Nothing is removed until after it's installed, which can rule out part of either date's day.
+pub fn Installation.earliest_out(self) -> Moment? {
+  max((try @removed).first, @installed.first + 1us)
+}
+
+pub fn Installation.latest_in(self) -> Moment {
+  removed = @removed else return @installed.last
+  min(@installed.last, removed.end() - 1us)
 }
 
 // The name by which a correction refers to an entry.

@@ -34,6 +34,15 @@ fn Span.may_precede(self, other: Span) -> Bool {
   other.ins.any(start => other.may_cover(start) and ends.any(end => end <= start))
 }
 
+// Returns the pairs of hours between which it might have lasted.
+fn Span.readings(self) -> List<(Int, Int)> {
+  @ins.flat_map(start => @outs.filter(end => start < end).map(end => (start, end)))
+}
+
+fn Span.meets(self, other: Span) -> Bool {
+  (@ins + other.ins).any(hour => @may_cover(hour) and other.may_cover(hour))
+}
+
 data Version { kind: Kind, id: Id, issued: List<Int>?, span: Span? }
 data Piece { kind: Kind, id: Id, span: Span, is_disputed: Bool }
 
@@ -50,7 +59,12 @@ fn Piece.overlaps(self, other: Piece) -> Bool {
     and not (@span.may_precede(other.span) or other.span.may_precede(@span))
 }
 
-data History { steps: List<Step>, pieces: List<Piece> = [], problems: List<Text> = [] }
+data History {
+  steps: List<Step>,
+  pieces: List<Piece> = [],
+  crowded_out: List<Piece> = [],
+  problems: List<Text> = [],
+}
 
 fn history_of(site: Site, world: World) -> History {
   logs = world.logs.filter(log => log.site == site)
@@ -70,7 +84,29 @@ fn history_of(site: Site, world: World) -> History {
     history.add_entry(kind, id, about_entry)
   }
 
+  for piece in history.pieces {
+    if history.has_no_time_for(piece) {
+      history.crowded_out.push(piece)
+      history.problems.push("{piece.kind} {piece.id} is left no time by the other entries")
+    }
+  }
+
   history
+}
+
+fn Piece.competes_with(self, other: Piece) -> Bool {
+  @kind == other.kind and @id != other.id and not @is_disputed and @span.meets(other.span)
+}
+
+// No one competitor overlaps the piece, but one does once it's given any exact hours.
+fn History.has_no_time_for(self, piece: Piece) -> Bool {
+  competitors = @pieces.filter(other => other.competes_with(piece))
+  not piece.span.is_backwards()
+    and not competitors.any(other => other.overlaps(piece))
+    and piece.span.readings().all(((start, end)) => {
+      exact = Piece { ..piece, span: Span { ins: [start], outs: [end] } }
+      competitors.any(other => other.overlaps(exact))
+    })
 }
 
 fn History.add_entry(edit self, kind: Kind, id: Id, versions: [Version]) {
@@ -118,6 +154,7 @@ fn History.status(self, kind: Kind, hour: Int) -> Text {
   pieces = @candidates(kind, hour)
   if pieces.is_empty() { return "gap" }
   if pieces.any(a => a.is_disputed or pieces.any(b => a.overlaps(b))) { return "conflict" }
+  if pieces.any(piece => @crowded_out.has(piece)) { return "conflict" }
   if pieces is [only] and only.span.covers(hour) { "known" } else { "uncertain" }
 }
 
@@ -130,7 +167,10 @@ fn History.had(self, kind: Kind, during: [Int]) -> Bool {
 }
 
 fn History.doubts(self, piece: Piece) -> Bool {
-  piece.is_disputed or piece.span.is_backwards() or @pieces.any(other => piece.overlaps(other))
+  piece.is_disputed
+    or piece.span.is_backwards()
+    or @pieces.any(other => piece.overlaps(other))
+    or @crowded_out.any(other => other == piece or piece.competes_with(other))
 }
 
 type Model { histories: List<History>, jumps: List<Listed>, within_hours: Int, radius_km: Int }

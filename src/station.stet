@@ -27,6 +27,7 @@ pub type Station {
   // The contradictions are all those among its records and its positions.
   claim contradictions.misses_no_fault(@contradictions, @records)
   claim contradictions.invents_no_fault(@contradictions, @records)
+  claim contradictions.lists_crowding(@contradictions, @records)
   claim (@positions.size > 1) == any each in @contradictions { each is :rival_positions(_) }
 
   // No record vanishes. It's either in some period, or listed as backwards.
@@ -34,13 +35,16 @@ pub type Station {
     @contradictions.has(:backwards(record)) != any period in @periods { period.records.has(record) }
   }
 
-// A conflict on the timeline is always accounted for, by a dispute or by an overlap that's listed.
+// A conflict on the timeline is always accounted for, by a dispute or a listed contradiction.
 pub proof fn conflicts_are_listed(station: Station, period: Period, kind: Kind) {
   require station.periods.has(period), period.status(kind) is :conflict
 
   spec records = period.records_of(kind)
   claim records.any(record => record.is_disputed)
     or any a in records, b in records { station.contradictions.has(:overlap(a, b)) }
+    or any each in station.contradictions {
+      each is :crowded_out(record, _) and records.has(record)
+    }
 
   prove equipment.has_no_repeats(period.records)
   prove equipment.has_no_repeats(records)

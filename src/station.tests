@@ -90,7 +90,9 @@ test "every record stays visible, and the timeline and the list agree on conflic
   }
 
   for kind in Kind.all {
-    is_listed = station.contradictions.any(each => each is :overlap(a, _) and a.key.kind == kind)
+    is_listed = station.contradictions.any(
+      each => each is :overlap(a, _) | :crowded_out(a, _) and a.key.kind == kind
+    )
     expect is_listed == station.periods.any(period => period.status(kind) is :conflict)
   }
 }

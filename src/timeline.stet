@@ -2,10 +2,16 @@
 //
 // The day of a change that was recorded only by date is a period of its own, with all the equipment
 // that may have been there during it.
+import ./crowding
 import ./equipment { Installation, Kind, Record, has_no_repeats }
 
 // A period includes its start and not its end. The last one has no end.
-pub data Period { start: Moment, end: Moment?, records: List<Record> }
+pub data Period {
+  start: Moment,
+  end: Moment?,
+  records: List<Record>,
+  crowded_out: List<Record>,  // those of its records that the station's others leave no time for
+}
 
 // What the records say about one kind of equipment in one period.
 pub type Status =
@@ -33,15 +39,21 @@ pub fn Period.status(self, kind: Kind) -> Status {
   claim (result is :known)
     == (@records_of(kind) is [only]
       and only.installation.is_surely_there(@start)
-      and not only.is_disputed)
+      and not only.is_disputed
+      and not @crowded_out.has(only))
 
-  // It's a conflict exactly when a record is disputed, or two overlap however their dates are read.
+  // It's a conflict exactly when a record is disputed or crowded out, or two overlap however their
+  // dates are read.
   claim (result is :conflict)
     == (@records.any(record => record.key.kind == kind and record.is_disputed)
+      or @records_of(kind).any(record => @crowded_out.has(record))
       or two_clash(@records_of(kind)))
 
-  // A swap on one date is uncertain, whichever of the two is listed first.
-  claim if @records_of(kind) is [a, b] and (is_swap(a, b) or is_swap(b, a)) { result is :uncertain }
+  // A swap on one date is uncertain, whichever of the two is listed first, unless one is crowded
+  // out.
+  claim if @records_of(kind) is [a, b] and (is_swap(a, b) or is_swap(b, a)) {
+    result is :uncertain or @crowded_out.has(a) or @crowded_out.has(b)
+  }
 
   // Two of a kind that are both surely there are a conflict.
   claim if @records_of(kind).count(record => record.installation.is_surely_there(@start)) > 1 {
@@ -51,6 +63,7 @@ pub fn Period.status(self, kind: Kind) -> Status {
   records = @records_of(kind)
   if records.is_empty() { return :gap }
   if records.any(record => record.is_disputed) or has_clash(records) { return :conflict }
+  if records.any(record => @crowded_out.has(record)) { return :conflict }
   if records is [only] and only.installation.is_surely_there(@start) { :known } else { :uncertain }
 }
 
@@ -166,6 +179,8 @@ pub fn periods(records: [Record]) -> List<Period> {
     every period in result { has_no_repeats(period.records) }
   }
 
+  claim every period in result { period.marks_crowding(records) }
+
   // Each record is in some period, unless it's backwards.
   claim every record in records {
     record.installation.is_backwards() != any period in result { period.records.has(record) }
@@ -186,9 +201,34 @@ pub fn periods(records: [Record]) -> List<Period> {
       or any start in starts { record.installation.may_be_there(start) }
   }
 
-  List.filled_by(starts.size, at => Period {
-    start: starts[at],
-    end: starts.get(at + 1),
-    records: records.filter(record => record.installation.may_be_there(starts[at])),
-  })
+  crowded_out = records.filter(record => crowding.is_crowded_out(record, records))
+  List.filled_by(
+    starts.size,
+    at => period_from(starts[at], starts.get(at + 1), records, crowded_out),
+  )
+}
+
+fn period_from(start: Moment, end: Moment?, records: [Record], crowded_out: [Record]) -> Period {
+  proved require every record: Record {
+    crowded_out.has(record) == (records.has(record) and crowding.is_crowded_out(record, records))
+  }
+
+  claim result.marks_crowding(records)
+  claim if has_no_repeats(records) { has_no_repeats(result.records) }
+  claim every record in records {
+    result.records.has(record) == record.installation.may_be_there(start)
+  }
+
+  Period {
+    start,
+    end,
+    records: records.filter(record => record.installation.may_be_there(start)),
+    crowded_out: crowded_out.filter(record => record.installation.may_be_there(start)),
+  }
+}
+
+spec fn Period.marks_crowding(self, records: [Record]) -> Bool {
+  every record: Record {
+    @crowded_out.has(record) == (@records.has(record) and crowding.is_crowded_out(record, records))
+  }
 }

@@ -107,6 +107,22 @@ fn may_come_first(stay: (When, When?), other: (When, When?)) -> Bool {
   readings(other).any(each => earliest_out <= each.0)
 }
 
+// Returns whether every reading of one stay has an hour that's in every reading of another.
+fn has_no_room(at: Int, all_readings: [List<(Int, Int)>]) -> Bool {
+  var needed = List<(Int, Int)>()
+  for other, theirs in all_readings {
+    if other != at
+        and theirs.map(each => each.0).max() is some(from)
+        and theirs.map(each => each.1).min() is some(until) {
+      needed.push((from, until))
+    }
+  }
+
+  all_readings[at].all(
+    ((put_in, out)) => needed.any(((from, until)) => max(put_in, from) < min(out, until))
+  )
+}
+
 test "periods agree with trying every reading of the dates" (stays: Stays) {
   var records = List<Record>()
   for at, (installed, removed) in stays {
@@ -121,6 +137,16 @@ test "periods agree with trying every reading of the dates" (stays: Stays) {
 
   timeline = periods(records)
   may_precede = stays.map(stay => stays.map(other => may_come_first(stay, other)))
+  all_readings = stays.map(readings)
+  is_crowded_out = List.filled_by(stays.size, at => {
+    for other in 0..stays.size {
+      fits = may_precede[at][other] or may_precede[other][at] or all_readings[other].is_empty()
+      if other != at and not fits { return false }
+    }
+
+    has_no_room(at, all_readings)
+  })
+
   for now in 0..80 by 2 {
     var possible = List<Int>(), sure_count = 0
     for at, (installed, removed) in stays {
@@ -140,6 +166,8 @@ test "periods agree with trying every reading of the dates" (stays: Stays) {
     } else if possible.any(
       a => possible.any(b => a != b and not may_precede[a][b] and not may_precede[b][a])
     ) {
+      :conflict
+    } else if possible.any(at => is_crowded_out[at]) {
       :conflict
     } else if possible.size == 1 and sure_count == 1 {
       :known

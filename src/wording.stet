@@ -25,6 +25,7 @@ pub fn problem(contradiction: Contradiction) -> Text {
     :no_original(orphan) => "{entry(orphan.key)} is corrected, but no log has the original"
     :backwards(record) => "{entry(record.key)} isn't removed after it's installed"
     :overlap(a, b) => "{entry(a.key)} and {entry(b.key)} are installed at the same time"
+    :crowded_out(record, _) => "{entry(record.key)} is left no time by the other entries"
     :rival_positions(_) => "the logs give different positions"
   }
 }
@@ -38,6 +39,7 @@ pub fn evidence(contradiction: Contradiction, offset: time.Offset) -> List<Evide
       about.versions.map(each => statement_evidence(each, offset))
     :backwards(record) => [record_evidence(record, offset)]
     :overlap(a, b) => [record_evidence(a, offset), record_evidence(b, offset)]
+    :crowded_out(record, others) => ([record] + others).map(each => record_evidence(each, offset))
     :rival_positions(stated) => stated.map(((position, source)) => Evidence {
       source,
       says: "latitude {position.latitude}, longitude {position.longitude}",

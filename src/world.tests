@@ -34,7 +34,8 @@ pub data Listed { site: Site, when: When, list: Int }
 pub data World { logs: List<LogFile>, jumps: List<Listed>, last_list: Int = 0 }
 
 pub type Edit =
-  | swap(Site, Kind, When)  // and the station jumps then
+  | swap(Site, Kind, When)                // and the station jumps then
+  | swap_and_try_spare(Site, Kind, When)  // which goes in and out on the date of the swap
   | jump(Site, When)
   | start_jump_list
   | add_entry(Site, Kind, Id, Stay)
@@ -66,6 +67,11 @@ fn World.apply(edit self, change: Edit) {
       log.said.retain(each => each.kind != kind)
       log.said.push(Said { kind, id: :first, stay: Stay { removed: when } })
       log.said.push(Said { kind, id: :second, stay: Stay { installed: when } })
+    }
+    :swap_and_try_spare(site, kind, when) => {
+      date = When { day: when.day, quarter: none }
+      @apply(:swap(site, kind, when))
+      @apply(:add_entry(site, kind, :third, Stay { installed: date, removed: date }))
     }
     :jump(site, when) => @jumps.push(Listed { site, when, list: @last_list })
     :start_jump_list => @last_list += 1
