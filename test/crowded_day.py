@@ -1,6 +1,6 @@
 #!/usr/bin/env python3
-# Runs the built program, $PROGRAM, on a day when a great many stations jumped. Each jump lists all
-# the others, so the report is too large to hold in memory, and has to be printed as it's worked out.
+# Runs the built program, $PROGRAM, on a day with a great many jumps. Each lists the others as its
+# evidence, so the report is too large to hold in memory, and has to be printed as it's worked out.
 import os
 import subprocess
 import threading
@@ -23,7 +23,12 @@ def check_report_starts(codes, arguments):
     assert len(start) == 2_000_000, f"the report didn't start to come, with {arguments}"
 
 
-with open("A.xml", "w") as log:
-    log.write('<stationLog station="A" utcOffset="Z"/>')
+for position in ["", '<position latitude="36" longitude="140"/>']:
+    for code in "AB":
+        with open(f"{code}.xml", "w") as log:
+            log.write(f'<stationLog station="{code}" utcOffset="Z">{position}</stationLog>')
 
-check_report_starts(range(COUNT), ["A.xml", "--json"])
+    # The jumps are at stations with no log, or at these two, which are unplaced or else neighbors.
+    for codes in [range(COUNT), "AB" * COUNT]:
+        for options in [[], ["--json"]]:
+            check_report_starts(codes, ["A.xml", "B.xml", *options])
