@@ -20,8 +20,8 @@ That prints [this report](test/expected/report.txt).
 | `--json` | Print the findings as JSON, with the timelines and changes in UTC. |
 
 It exits with 0 after a report, even one that lists contradictions, with 2 for a bad option or file,
-and with 3 if the output couldn't be written. 1,300 stations with 78,000 jumps take about ten seconds
-and 600 MB.
+with 3 if the output couldn't be written, and with 141 if its pipe was closed. 1,300 stations with
+78,000 jumps take about six seconds and 220 MB.
 
 ## What goes in
 **A log** is UTF-8 XML, as in [examples/hill.xml](examples/hill.xml). A station may have several logs,
@@ -38,7 +38,8 @@ The correction that was issued last replaces the entry and its earlier correctio
 height is a new entry.
 
 **The jump list** is CSV with the columns `station` and `time`, and optionally `east_mm`, `north_mm`
-and `up_mm`. Give the logs of all its stations, since those say where they are.
+and `up_mm`. Give the logs of all its stations, since those say where they are. Without them, each
+jump lists every other one of its time, and a national report can run to gigabytes.
 
 **A time** is a date (`2011-03-11`), which means any time in that day, or an instant
 (`2011-03-11T14:46:18`). Either may end in `Z` or an offset. Otherwise it's at the log's `utcOffset`,
@@ -116,7 +117,7 @@ it always does.
 - Distances, which are compared with another formula to within a meter.
 - The order of the stations, records, contradictions and evidence, that no contradiction or piece of
   evidence is given twice, and which positions are quoted when logs disagree.
-- Both reports. On drawn logs, corrections, positions and jumps, the JSON is compared with a
-  [slow model](src/model.tests), and the text with the JSON.
+- Both reports, and that they have every jump, in the order given. On drawn logs, corrections,
+  positions and jumps, the JSON is compared with a [slow model](src/model.tests), and the text with the JSON.
 
 A script also runs a network of 1,300 stations. The tests use made-up logs, and no real ones.

@@ -1,18 +1,17 @@
 // The report for programs to read. Its times are in UTC.
+import io
 import json { Json }
 import time
 import ./changes { Action, Change }
 import ./equipment { Kind, Record }
 import ./jump_list { Jump }
-import ./labels { Label, LabeledJump }
+import ./labels { Label, LabeledJump, Labeler }
 import ./station { Station }
 import ./timeline { Period, Status }
 import ./wording
 
-data Report { stations: List<StationView>, jumps: List<LabeledView>? }
-Report is Json
-
 data StationView { station: Text, periods: List<PeriodView>, contradictions: List<ProblemView> }
+StationView is Json
 
 data PeriodView {
   start: time.Timestamp,
@@ -47,6 +46,8 @@ data LabeledView {
   still_neighbors: List<Text>,
 }
 
+LabeledView is Json
+
 data JumpView { station: Text, time: Text, east_mm: F64?, north_mm: F64?, up_mm: F64? }
 
 data ChangeView {
@@ -58,13 +59,22 @@ data ChangeView {
   record: RecordView,
 }
 
-pub fn write(stations: [Station], jumps: List<LabeledJump>?) -> Text {
-  report = Report {
-    stations: stations.map(station_view),
-    jumps: jumps.map(labeled => labeled.map(labeled_view)),
+pub fn write(stations: [Station], labeler: Labeler?, add: fn([u8]) fails io.Error) {
+  add(`{"stations":[`)
+  for at, station in stations {
+    if at > 0 { add(",") }
+    add(json.encode(station_view(station)))
   }
 
-  json.encode(report) + "\n"
+  if labeler is some(given) {
+    add(`],"jumps":[`)
+    for at, jump in given.jumps {
+      if at > 0 { add(",") }
+      add(json.encode(labeled_view(given.label(jump))))
+    }
+  }
+
+  add(`]}` + "\n")
 }
 
 fn station_view(station: Station) -> StationView {

@@ -185,71 +185,70 @@ fn evidence_for(jump: Jump, others: [Jump], network: Network, tolerance: Toleran
   }
 }
 
-// `tolerance` is how far apart two events can be and still count as coinciding.
-pub fn label_all(jumps: [Jump], network: Network, tolerance: Tolerance) -> List<LabeledJump> {
-  // Every jump gets a label, in the order given.
-  claim result.size == jumps.size and every i in 0..jumps.size { result[i].jump == jumps[i] }
+// Labels one jump at a time. Each may list all the others as evidence, so that of a whole list can
+// be too much to hold.
+pub type Labeler {
+  pub readonly jumps: List<Jump>,
+  by_time: List<Jump>,
+  network: Network,
+  tolerance: Tolerance,  // how far apart two events can be and still count as coinciding
+}
+  claim is_in_time_order(@by_time)
+  claim every jump in @jumps { @by_time.has(jump) }
+  claim every jump in @by_time { @jumps.has(jump) }
+
+pub fn Labeler.new(take jumps: List<Jump>, take network: Network, tolerance: Tolerance) -> Labeler {
+  claim identical(result.jumps, old jumps) and identical(result.network, old network)
+  claim result.tolerance == tolerance
+
+  Labeler { by_time: jumps.sorted_by(jump => jump.window.first), jumps, network, tolerance }
+}
+
+pub fn Labeler.label(self, jump: Jump) -> LabeledJump {
+  claim result.jump == jump
 
   // A jump is labeled as shared exactly when a neighbor's coincides with it.
-  claim every each in result {
-    (each.label is :shared) == any other in jumps {
-      coincide(each.jump, other, tolerance)
-        and network.proximity(each.jump.station, other.station) is :near
-    }
+  claim (result.label is :shared) == any other in @jumps {
+    coincide(jump, other, @tolerance) and @network.proximity(jump.station, other.station) is :near
   }
 
   // It's never dismissed as maintenance if a station that even might be a neighbor jumped too.
-  claim every each in result, other in jumps {
-    if each.label is :maintenance and coincide(each.jump, other, tolerance) {
-      network.proximity(each.jump.station, other.station) is :far
+  claim every other in @jumps {
+    if result.label is :maintenance and coincide(jump, other, @tolerance) {
+      @network.proximity(jump.station, other.station) is :far
     }
   }
 
   // One that isn't shared is put down to maintenance, surely or possibly, exactly when its own
   // station's equipment changed near it.
-  claim every each in result {
-    if each.label is not :shared {
-      (each.label is :maintenance | :possible_maintenance)
-        == (network.station(each.jump.station) is some(station)
-          and station.records.any(
-            record => changes.changed_near(record, each.jump.window, tolerance)
-          ))
-    }
+  claim if result.label is not :shared {
+    (result.label is :maintenance | :possible_maintenance)
+      == (@network.station(jump.station) is some(station)
+        and station.records.any(record => changes.changed_near(record, jump.window, @tolerance)))
   }
 
   // It's surely maintenance exactly when nothing leaves a doubt.
-  claim every each in result {
-    (each.label is :maintenance) == is_maintenance(each.jump, jumps, network, tolerance)
-  }
+  claim (result.label is :maintenance) == is_maintenance(jump, @jumps, @network, @tolerance)
 
   // Of the rest, it's unexplained exactly when all the equipment is known.
-  claim every each in result {
-    if each.label is :unexplained | :incomplete_log {
-      (each.label is :unexplained) == has_known_equipment(each.jump, network)
-    }
+  claim if result.label is :unexplained | :incomplete_log {
+    (result.label is :unexplained) == has_known_equipment(jump, @network)
   }
 
   // So no gap or conflict, in which a change could hide, is anywhere near an unexplained jump.
-  claim every each in result {
-    if each.label is :unexplained {
-      network.station(each.jump.station) is some(station)
-        and changes.is_known_around(station, each.jump.window, tolerance)
-    }
+  claim if result.label is :unexplained {
+    @network.station(jump.station) is some(station)
+      and changes.is_known_around(station, jump.window, @tolerance)
   }
 
   // Whatever the label, the evidence is all there.
-  claim every each in result { each.evidence.lists_changes(each.jump, network, tolerance) }
-  claim every each in result {
-    each.evidence.lists_others(each.jump, jumps, network, tolerance)
-  }
+  claim result.evidence.lists_changes(jump, @network, @tolerance)
+  claim result.evidence.lists_others(jump, @jumps, @network, @tolerance)
 
-  by_time = jumps.sorted_by(jump => jump.window.first)
-  jumps.map(jump => {
-    others = coinciding(jump, by_time, tolerance)
-    evidence = evidence_for(jump, others, network, tolerance)
-    proof other_times_are_ignored(evidence, jump, others, jumps, network, tolerance)
-    proof maintenance_follows(evidence, jump, jumps, network, tolerance)
-    proof equipment_stays_known(jump, network, tolerance)
-    LabeledJump { jump, label: label_for(evidence), evidence }
-  })
+  others = coinciding(jump, @by_time, @tolerance)
+  evidence = evidence_for(jump, others, @network, @tolerance)
+  proof other_times_are_ignored(evidence, jump, others, @jumps, @network, @tolerance)
+  proof maintenance_follows(evidence, jump, @jumps, @network, @tolerance)
+  proof equipment_stays_known(jump, @network, @tolerance)
+  LabeledJump { jump, label: label_for(evidence), evidence }
 }

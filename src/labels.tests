@@ -24,7 +24,8 @@ fn usual_logs() -> List<StationLog> { [home(), running("NEAR", 36.1), running("F
 fn jump(station: Str, time: Str) -> Jump { Jump { station, time, window: on(time) } }
 
 fn labeled(jumps: [Jump], logs: [StationLog], tolerance: Tolerance = 24h) -> List<LabeledJump> {
-  label_all(jumps, Network.new(station.from_logs(logs), 50.0), tolerance)
+  labeler = Labeler.new(jumps, Network.new(station.from_logs(logs), 50.0), tolerance)
+  jumps.map(each => labeler.label(each))
 }
 
 fn label_of_lone_jump(station: Str, time: Str) -> Label {

@@ -6,16 +6,16 @@ import io
 import system
 import ./json_report
 import ./jump_list { Jump }
-import ./labels { Tolerance }
+import ./labels { Labeler, Tolerance }
 import ./network { Network, Radius }
-import ./station
+import ./station { Station }
 import ./station_log { StationLog }
 import ./text_report
 
 // Builds equipment timelines from stations' XML logs, and labels jumps in their positions.
 data Options {
   logs: LogFiles,
-  jumps: List<cli.File>,     // a CSV list of jumps, with the columns station and time (repeatable)
+  jumps: List<cli.File>,     // a CSV list of jumps, with the columns station and time
   within: Tolerance = 24h,   // how far apart two events can be and still coincide
   radius_km: Radius = 50.0,  // how far apart neighbors can be
   json: Bool,                // print JSON in place of text
@@ -43,20 +43,17 @@ fn read_jumps(file: cli.File) -> List<Jump> {
   }
 }
 
-// One bad file stops the run, since the log that was skipped might hold a correction.
-fn report(options: Options) -> Text {
-  stations = station.from_logs(options.logs.map(file => read_log(file)))
-  jumps = if options.jumps.is_empty() {
-    none
-  } else {
-    labels.label_all(
-      options.jumps.flat_map(file => read_jumps(file)),
-      Network.new(stations, options.radius_km),
-      options.within,
-    )
-  }
+// `labeler` is none if no list of jumps was given.
+data Inputs { stations: List<Station>, labeler: Labeler? }
 
-  if options.json { json_report.write(stations, jumps) } else { text_report.write(stations, jumps) }
+// One bad file stops the run, since the log that was skipped might hold a correction.
+fn read_inputs(options: Options) -> Inputs {
+  stations = station.from_logs(options.logs.map(file => read_log(file)))
+  if options.jumps.is_empty() { return Inputs { stations, labeler: none } }
+
+  jumps = options.jumps.flat_map(file => read_jumps(file))
+  labeler = Labeler.new(jumps, Network.new(stations, options.radius_km), options.within)
+  Inputs { stations, labeler }
 }
 
 fn complain(exit_code: u8, message: Str) -> u8 {
@@ -65,7 +62,14 @@ fn complain(exit_code: u8, message: Str) -> u8 {
 
 fn main() -> u8 {
   options = cli.read<Options>("station-history") catch e { return cli.report(e) }
-  output = report(options) catch e { return complain(2, e.message) }
-  io.with_stdout(add => add(output)) catch e { return complain(3, "the output is incomplete: {e}") }
+  inputs = read_inputs(options) catch e { return complain(2, e.message) }
+  io.with_stdout(add => if options.json {
+    json_report.write(inputs.stations, inputs.labeler, add)
+  } else {
+    text_report.write(inputs.stations, inputs.labeler, add)
+  }) catch e {
+    return complain(3, "the output is incomplete: {e}")
+  }
+
   0
 }

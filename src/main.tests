@@ -146,6 +146,16 @@ test "--json gives the same findings, with times in UTC" with scenarios {
   })
 }
 
+test "the JSON has jumps only if a list is given, even an empty one" with scenarios {
+  with_tool(() => {
+    write_file("x.xml", `<stationLog station="A" utcOffset="Z"/>`)
+    write_file("x.csv", "station,time\n")
+    stations = `"stations":[{"station":"A","periods":[],"contradictions":[]}]`
+    expect run_command("x.xml --json").stdout == "\{{stations}}\n"
+    expect run_command("x.xml --json --jumps x.csv").stdout == "\{{stations},\"jumps\":[]}\n"
+  })
+}
+
 test "a jump is shared with a neighbor's that's in another list" with scenarios {
   with_tool(() => {
     write_file("x.csv", "station,time\nLAKE,2003-06-12\n")

@@ -1,34 +1,37 @@
 // The report for people to read.
+import io
 import printf
 import time
 import ./equipment { Kind }
 import ./jump_list { Jump }
-import ./labels { LabeledJump }
+import ./labels { LabeledJump, Labeler }
 import ./station { Station }
 import ./timeline { Period }
 import ./window { moment_text }
 import ./wording
 
-pub fn write(stations: [Station], jumps: List<LabeledJump>?) -> Text {
-  var lines = List<Text>()
-  for station in stations {
-    lines.push("Timeline of {station.code}")
-    if station.periods.is_empty() { lines.push("  no equipment is recorded") }
-    for period in station.periods { lines.append(period_lines(period, station)) }
-    lines.push("")
-  }
+pub fn write(stations: [Station], labeler: Labeler?, add: fn([u8]) fails io.Error) {
+  for station in stations { add(joined(timeline_lines(station))) }
+  add(joined(contradiction_lines(stations)))
 
-  lines.append(contradiction_lines(stations))
-  if jumps is some(labeled) {
-    offsets = Map.of(stations, station => (station.code, station.offset))
-    lines.append(["", "Jumps: {labeled.size}"])
-    for each in labeled {
-      lines.append(jump_lines(each, offsets.get(each.jump.station)))
-    }
+  given = labeler else return
+  offsets = Map.of(stations, station => (station.code, station.offset))
+  add("\nJumps: {given.jumps.size}\n")
+  for jump in given.jumps {
+    add(joined(jump_lines(given.label(jump), offsets.get(jump.station))))
   }
+}
 
-  // A line break or an escape in a log mustn't be able to forge a line of the report.
+// A line break or an escape in a log mustn't be able to forge a line of the report.
+fn joined(lines: [Text]) -> Text {
   lines.map(line => printf.replace_control_chars(line) + "\n").join("")
+}
+
+fn timeline_lines(station: Station) -> List<Text> {
+  var lines: List<Text> = ["Timeline of {station.code}"]
+  if station.periods.is_empty() { lines.push("  no equipment is recorded") }
+  for period in station.periods { lines.append(period_lines(period, station)) }
+  lines + [""]
 }
 
 fn period_lines(period: Period, station: Station) -> List<Text> {

@@ -5,7 +5,7 @@ import os
 import subprocess
 import threading
 
-COUNT = 30_000
+JUMPS, LOGS = 30_000, 300
 
 
 def check_report_starts(codes, arguments):
@@ -16,19 +16,19 @@ def check_report_starts(codes, arguments):
     with subprocess.Popen(command, stdout=subprocess.PIPE) as process:
         deadline = threading.Timer(10, process.kill)
         deadline.start()
-        start = process.stdout.read(2_000_000)
+        start = process.stdout.read(100_000)
         deadline.cancel()
         process.kill()
 
-    assert len(start) == 2_000_000, f"the report didn't start to come, with {arguments}"
+    assert len(start) == 100_000 and b"2011-03-11" in start, "the report didn't start to come"
 
 
 for position in ["", '<position latitude="36" longitude="140"/>']:
-    for code in "AB":
+    for code in range(LOGS):
         with open(f"{code}.xml", "w") as log:
             log.write(f'<stationLog station="{code}" utcOffset="Z">{position}</stationLog>')
 
-    # The jumps are at stations with no log, or at these two, which are unplaced or else neighbors.
-    for codes in [range(COUNT), "AB" * COUNT]:
+    # The jumps are mostly at stations with no log, or all at these, which may be neighbors.
+    for codes in [range(JUMPS), [at % LOGS for at in range(JUMPS)]]:
         for options in [[], ["--json"]]:
-            check_report_starts(codes, ["A.xml", "B.xml", *options])
+            check_report_starts(codes, [f"{code}.xml" for code in range(LOGS)] + options)
