@@ -32,18 +32,6 @@ proof fn maintenance_follows(
   require evidence.changes.any(change => not change.is_doubtful)
     == has_sound_change(jump, network, tolerance)
   claim (label_for(evidence) is :maintenance) == is_maintenance(jump, jumps, network, tolerance)
-
-  if evidence.neighbor_jumps.first() is some(other) {
-    prove not is_maintenance(jump, jumps, network, tolerance) by { prove jumps.has(other) }
-  }
-
-  if evidence.unplaced_jumps.first() is some(other) {
-    prove not is_maintenance(jump, jumps, network, tolerance) by { prove jumps.has(other) }
-  }
-
-  if evidence.still_neighbors.first() is some(code) {
-    prove stayed_still(code, jump, jumps, network, tolerance)
-  }
 }
 
 proof fn equipment_stays_known(jump: Jump, network: Network, tolerance: Tolerance) {
