@@ -38,6 +38,20 @@ test "a stay from noon until some time that day overlaps one that began in the m
   expect only_station([log_of("TSKB", [morning, noon])]).contradictions == [:overlap(morning, noon)]
 }
 
+test "one stay can fit by ending as its date of removal begins, but two can't" {
+  entries = [
+    record(:antenna, "A", "2010-01-02T00:00:00", "2010-01-02T12:00:00"),
+    record(:antenna, "B", "2010-01-02T12:00:00"),
+    record(:antenna, "C", "2010-01-02+09:00", "2010-01-02"),
+    record(:antenna, "D", "2010-01-02+09:00", "2010-01-02"),
+  ]
+  expect only_station([log_of("TSKB", entries[..3])]).contradictions.is_empty()
+  expect only_station([log_of("TSKB", entries)]).contradictions
+      is [:crowded_out(c, _), :crowded_out(d, _)]
+    and c.key.id == "C"
+    and d.key.id == "D"
+}
+
 test "a backwards record is reported, though no period has it" {
   backwards = record(:mount, "B", "2005-01-02", "2005-01-01")
   station = only_station([log_of("TSKB", [record(:mount, "A", "2001-01-01"), backwards])])
