@@ -45,20 +45,68 @@ fn is_taken(moment: Moment, record: Record, records: [Record]) -> Bool {
   records.any(other => needs(other.installation, moment) and competes(other, record))
 }
 
-// However its dates are read, the record is there at some moment that a competitor needs.
+// Returns whether the record could be installed at `first` or later, but all those moments are
+// taken.
+fn is_taken_from(first: Moment, record: Record, records: [Record]) -> Bool {
+  claim result
+    == (first <= record.installation.latest_in() and every moment: Moment {
+      if first <= moment <= record.installation.latest_in() { is_taken(moment, record, records) }
+    })
+
+  last = record.installation.latest_in()
+  if last < first or not is_taken(first, record, records) { return false }
+
+  // After that, a moment can only come free when something is removed.
+  for other in records {
+    gone = other.installation.earliest_out() else continue
+    if first < gone <= last and not is_taken(gone, record, records) { return false }
+  }
+
+  proof stays_taken(record, records, first, last)
+  true
+}
+
+// Read in this way, the record is there at some moment that a competitor needs.
+spec fn collides(reading: Reading, record: Record, records: [Record]) -> Bool {
+  any moment: Moment { reading.has(moment) and is_taken(moment, record, records) }
+}
+
 spec fn has_no_room(record: Record, records: [Record]) -> Bool {
   every reading: Reading {
-    if record.installation.allows(reading) {
-      any moment: Moment { reading.has(moment) and is_taken(moment, record, records) }
+    if record.installation.allows(reading) { collides(reading, record, records) }
+  }
+}
+
+// Returns whether the others fill all the time that the record's two dates share, from `gone` on.
+// If those are at different offsets, it may still fit by ending just then, but only one stay can.
+fn must_end_at(gone: Moment, record: Record, records: [Record]) -> Bool {
+  claim every reading: Reading {
+    if result and record.installation.allows(reading) {
+      reading.gone == gone or collides(reading, record, records)
     }
   }
+
+  if record.installation.earliest_out() != gone { return false }
+  prove every reading: Reading {
+    if record.installation.allows(reading) and reading.gone != gone {
+      reading.has(max(gone, reading.put_in))
+    }
+  }
+
+  is_taken_from(gone, record, records)
+}
+
+fn must_end_with_another(record: Record, records: [Record]) -> Bool {
+  gone = record.installation.earliest_out() else return false
+  must_end_at(gone, record, records)
+    and records.any(other => competes(other, record) and must_end_at(gone, other, records))
 }
 
 // Returns whether several of `records` rule this one out together, though none does alone.
 pub fn is_crowded_out(record: Record, records: [Record]) -> Bool {
   claim result
     == (not record.installation.is_backwards()
-      and has_no_room(record, records)
+      and (has_no_room(record, records) or must_end_with_another(record, records))
       and every other in records {
         not (competes(other, record) and other.installation.clashes_with(record.installation))
       })
@@ -66,22 +114,11 @@ pub fn is_crowded_out(record: Record, records: [Record]) -> Bool {
   // So it's never equipment that would otherwise be known.
   claim every moment: Moment { not (result and record.installation.is_surely_there(moment)) }
 
+  // A stay needs only one moment, which can be the one before its earliest removal.
   proof room_follows(record, records)
-  are_brief_readings_taken(record, records)
+  gone = record.installation.earliest_out() else return false
+  (is_taken_from(gone - 1us, record, records) or must_end_with_another(record, records))
     and not records.any(
       other => competes(other, record) and other.installation.clashes_with(record.installation)
     )
-}
-
-// Returns whether the stay could have lasted just one moment, and every such moment is taken.
-fn are_brief_readings_taken(record: Record, records: [Record]) -> Bool {
-  first = (record.installation.earliest_out() else return false) - 1us
-  last = record.installation.latest_in()
-  if last < first or not is_taken(first, record, records) { return false }
-
-  // After that, a moment can only come free when something is removed.
-  records.all(other => {
-    gone = other.installation.earliest_out() else return true
-    not (first < gone <= last) or is_taken(gone, record, records)
-  })
 }

@@ -1,19 +1,30 @@
 // Lemmas for the claims on crowding.
 part of crowding
 
-proof fn stays_taken(record: Record, records: [Record], first: Moment, moment: Moment) {
-  require are_brief_readings_taken(record, records)
-  require record.installation.earliest_out() is some(gone) and first == gone - 1us
-  require first <= moment <= record.installation.latest_in()
-  claim is_taken(moment, record, records)
-  decreases (moment - first).micros()
+proof fn stays_taken(record: Record, records: [Record], first: Moment, last: Moment) {
+  require first <= last, is_taken(first, record, records)
+  require every other in records {
+    if other.installation.earliest_out() is some(gone) and first < gone <= last {
+      is_taken(gone, record, records)
+    }
+  }
 
-  if first < moment { stays_taken(record, records, first, moment - 1us) }
+  claim every moment: Moment {
+    if first <= moment <= last { is_taken(moment, record, records) }
+  }
+
+  decreases (last - first).micros()
+
+  if first < last {
+    stays_taken(record, records, first, last - 1us)
+    prove is_taken(last - 1us, record, records)
+    prove is_taken(last, record, records)
+  }
 }
 
 proof fn room_follows(record: Record, records: [Record]) {
   spec stay = record.installation
-  claim if are_brief_readings_taken(record, records) {
+  claim if stay.earliest_out() is some(gone) and is_taken_from(gone - 1us, record, records) {
     not stay.is_backwards() and has_no_room(record, records)
   } else {
     stay.is_backwards() or not has_no_room(record, records) or any other in records {
@@ -25,15 +36,11 @@ proof fn room_follows(record: Record, records: [Record]) {
   last = stay.latest_in()
   if stay.earliest_out() is some(gone) and gone - 1us <= last {
     first = gone - 1us
-    if are_brief_readings_taken(record, records) {
+    if is_taken_from(first, record, records) {
       prove every reading: Reading {
         if stay.allows(reading) {
           reading.has(max(first, reading.put_in))
             and is_taken(max(first, reading.put_in), record, records)
-        }
-      } by {
-        if stay.allows(reading) {
-          stays_taken(record, records, first, max(first, reading.put_in))
         }
       }
     } else if has_no_room(record, records) {
