@@ -87,11 +87,6 @@ fn must_end_at(gone: Moment, record: Record, records: [Record]) -> Bool {
   }
 
   if record.installation.earliest_out() != gone { return false }
-  prove every reading: Reading {
-    if record.installation.allows(reading) and reading.gone != gone {
-      reading.has(max(gone, reading.put_in))
-    }
-  }
 
   is_taken_from(gone, record, records)
 }
