@@ -1,6 +1,11 @@
 # Notes
 
 ## Open questions about the spec
+- **Should a correction erase a removal that's dated after it?** Say that an antenna's serial is
+  corrected in 2004, and `<removed>` is added to the original in 2012. The correction restates the
+  whole entry, so the antenna is shown as still there, with no warning. The same log could also mean
+  that a mistyped removal was corrected, and originals have no date to tell these apart. The alternative
+  is a conflict, which in that second case only an edit of the original could settle.
 - **Which XML schema do the logs use?** SPEC.md names none and gives no sample, so the program
   defines a small one (README.md). It doesn't read GeodesyML. Another schema would need another
   reader for the log, and nothing else.
@@ -12,6 +17,8 @@
   size or direction, and even if both stations were serviced. That errs toward a second look.
 - **Is the jump list complete?** It's taken to be. A neighbor that was running and has no jump in
   the list counts as having stayed still.
+- **Should a jump list every coinciding jump at an unknown distance?** It does. With four logs and a
+  national list of 78,000 jumps, that makes 1.4 GB of JSON. The alternative is to give a count.
 
 ## Rules that must always hold
 1. A station's periods never overlap, and no time between them goes missing.
@@ -36,7 +43,9 @@
 - Two entries overlap only if no reading of their dates avoids it, so a swap on one date doesn't. A
   reading has to put each entry's removal after its installation.
 - An entry is left no time only by undisputed entries, of which none overlaps it alone. Its changes
-  and theirs then count as contradicted.
+  and theirs then count as contradicted. Two that each fit only by ending at the same moment are both
+  listed as that.
+- A leap second is read as the next minute's start. Outside UTC, it needs its own offset.
 - Putting the same equipment back under a new id starts a period, and counts as maintenance.
 - A timeline starts at the first installation. After the last removal, it goes on as a gap.
 - Timelines are shown at the offset of the station's logs, or in UTC if those differ. A boundary
@@ -45,4 +54,6 @@
   jump's day, or at its instant.
 - A station is at an unknown distance if either has no log or no position, or if their logs give
   positions both inside and outside the radius. Distances are on a sphere.
-- Jumps are reported in the order given, repeats included. Other columns in their list are ignored.
+- Jumps are reported in the order given, repeats included. Other columns in their list are ignored,
+  but no two columns may have the same name.
+- If `--within` or `--radius-km` is repeated, the last one counts.

@@ -94,8 +94,9 @@ it always does.
   dates are read. Otherwise it's `uncertain`, as for a plain swap on one date.
 
 **Contradictions**
-- Every contradiction of the six kinds above is listed, and none is made up. That a log with none of
-  them can all be true is only tested.
+- Every contradiction of the six kinds above is listed, and none is made up. For a lack of time,
+  that covers an entry that can't avoid the time that the others must fill. Finding two that need the
+  same free moment is only tested, as is that a log with no contradiction can all be true.
 - Each record is either in some period or listed as backwards. Each `conflict` comes from a dispute,
   an overlap or a lack of time that's listed.
 
@@ -120,4 +121,5 @@ it always does.
 - Both reports, and that they have every jump, in the order given. On drawn logs, corrections,
   positions and jumps, the JSON is compared with a [slow model](src/model.tests), and the text with the JSON.
 
-A script also runs a network of 1,300 stations. The tests use made-up logs, and no real ones.
+A script also runs a network of 1,300 stations, and another checks that a huge report is printed as
+it's worked out. The tests use made-up logs, and no real ones.
