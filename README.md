@@ -119,7 +119,8 @@ it always does.
 - The order of the stations, records, contradictions and evidence, that no contradiction or piece of
   evidence is given twice, and which positions are quoted when logs disagree.
 - Both reports, and that they have every jump, in the order given. On drawn logs, corrections,
-  positions and jumps, the JSON is compared with a [slow model](src/model.tests), and the text with the JSON.
+  positions and jumps, the JSON is compared with a [slow model](src/model.tests), and the text
+  with the JSON.
 
 A script also runs a network of 1,300 stations, and another checks that a huge report is printed as
 it's worked out. The tests use made-up logs, and no real ones.

@@ -47,7 +47,13 @@ pub fn near(records: [Record], window: Window, tolerance: Duration) -> List<Chan
   claim result.any(each => not each.is_doubtful) == has_sound_change(records, window, tolerance)
 
   var found = List<Change>()
-  for record in records {
+  for at, record in records {
+    // The prover can find this by itself, but only after a long search.
+    invariant every each: Change {
+      found.has(each)
+        == (records[..at].has(each.record) and each.counts(records, window, tolerance))
+    }
+
     if record.installation.installed.is_near(window, tolerance) {
       found.push(change(record, :installed, record.installation.installed, records))
     }
