@@ -6,17 +6,6 @@
   whole entry, so the antenna is shown as still there, with no warning. The same log could also mean
   that a mistyped removal was corrected, and originals have no date to tell these apart. The alternative
   is a conflict, which in that second case only an edit of the original could settle.
-- **Which XML schema do the logs use?** SPEC.md names none and gives no sample, so the program
-  defines a small one (README.md). It doesn't read GeodesyML. Another schema would need another
-  reader for the log, and nothing else.
-- **Whose day is a date?** A Japanese day begins nine hours before the UTC day, so a guess could
-  move a change by that much. Each log has to state its offset. The jump list is in UTC, as daily
-  position solutions are, unless a time gives its own offset.
-- **How close is "nearby", and who is a neighbor?** 24 hours and 50 km, and both are options.
-- **Must a shared jump point the same way?** Not here. Any jump at a neighbor counts, whatever its
-  size or direction, and even if both stations were serviced. That errs toward a second look.
-- **Is the jump list complete?** It's taken to be. A neighbor that was running and has no jump in
-  the list counts as having stayed still.
 - **Should a jump list every coinciding jump at an unknown distance?** It does. With four logs and a
   national list of 78,000 jumps, that makes 1.4 GB of JSON. The alternative is to give a count.
 
@@ -29,6 +18,13 @@
 6. A later correction replaces what it corrects, whatever order the files come in.
 
 ## Other rules
+- Logs are in the program's own XML (README.md), and not in GeodesyML.
+- A date is a day at the offset that its log states. In the jump list it's a day in UTC, unless it
+  gives its own offset.
+- "Nearby" is 24 hours, and a neighbor is within 50 km, unless the options say otherwise.
+- Any jump at a neighbor counts as shared, whatever its size or direction, and even if both stations
+  were serviced.
+- The jump list is taken to be complete. A neighbor that was running and has no jump in it stayed still.
 - One unreadable or malformed file stops the run, with no report. It might have held a correction.
 - In a log, comments, processing instructions, a DOCTYPE, elements' prefixes, and `xmlns`, `xml:` and
   `xsi:` attributes are ignored.
