@@ -89,6 +89,124 @@ test "a one-day stay is a contradiction if two others fill that day between them
   })
 }
 
+// A's equipment has all been there since 2001, unless `antenna` adds a removal to the antenna's.
+fn log_of_a(antenna: Str = "", corrections: [Text] = []) -> Text {
+  """
+    <stationLog station="A" utcOffset="+09:00">
+    <position latitude="36.0" longitude="140.0"/>
+    <antennas><antenna id="a1"><model>TRM1</model>{installed}{antenna}</antenna></antennas>
+    <receivers><receiver id="r1"><model>RX</model>{installed}</receiver></receivers>
+    <mounts><mount id="m1"><model>pillar</model>{installed}</mount></mounts>
+    <corrections>
+    {corrections.join("\n")}
+    </corrections></stationLog>
+    """
+}
+
+const installed = "<installed>2001-04-02T10:00:00</installed>"
+
+fn antenna_correction(issued: Str, content: Str) -> Text {
+  "<correction issued='{issued}'><antenna id='a1'>{content}{installed}</antenna></correction>"
+}
+
+test "a removal that's dated after a correction is shown beside it" with scenarios {
+  with_tool(() => {
+    original = "<serial>0202</serial><removed>2012-08-20T10:00:00</removed>"
+    correction = antenna_correction("2004-01-15", "<model>TRM1</model><serial>0220</serial>")
+    write_file("a.xml", log_of_a(original, [correction]))
+    write_file("j.csv", "station,time\nA,2012-08-20\n")
+    expect run_command("a.xml --jumps j.csv").stdout == """
+      Timeline of A
+        2001-04-02T10:00:00+09:00 to 2012-08-20T10:00:00+09:00
+          antenna   conflict   TRM1, serial 0202 [a1]
+          antenna   conflict   TRM1, serial 0220 [a1, corrected]
+          receiver  known      RX [r1]
+          mount     known      pillar [m1]
+        2012-08-20T10:00:00+09:00 onward
+          antenna   conflict   TRM1, serial 0220 [a1, corrected]
+          receiver  known      RX [r1]
+          mount     known      pillar [m1]
+
+      Contradictions: 1
+        A: antenna a1 has versions that disagree, and none is the latest
+          a.xml:3: TRM1, serial 0202, installed 2001-04-02T10:00:00+09:00, removed 2012-08-20T10:00:00+09:00
+          a.xml:7: TRM1, serial 0220, installed 2001-04-02T10:00:00+09:00, not removed (correction of 2004-01-15+09:00)
+
+      Jumps: 1
+        A 2012-08-20: possible_maintenance
+          antenna removed 2012-08-20T10:00:00+09:00, in a contradicted record: TRM1, serial 0202 [a1]
+          no neighbor is known to have been running
+
+      """
+  })
+}
+
+test "a correction that has been replaced doesn't replace the original" with scenarios {
+  with_tool(() => {
+    corrections = [
+      antenna_correction("2004-01-15", "<model>TRM2</model><removed>2003-05-01</removed>"),
+      antenna_correction("2012-08-20", "<model>TRM3</model>"),
+    ]
+    write_file("a.xml", log_of_a("<removed>2012-08-20T10:00:00</removed>", corrections))
+    expect run_command("a.xml").stdout == """
+      Timeline of A
+        2001-04-02T10:00:00+09:00 to 2012-08-20T10:00:00+09:00
+          antenna   conflict   TRM1 [a1]
+          antenna   conflict   TRM3 [a1, corrected]
+          receiver  known      RX [r1]
+          mount     known      pillar [m1]
+        2012-08-20T10:00:00+09:00 onward
+          antenna   conflict   TRM3 [a1, corrected]
+          receiver  known      RX [r1]
+          mount     known      pillar [m1]
+
+      Contradictions: 1
+        A: antenna a1 has versions that disagree, and none is the latest
+          a.xml:3: TRM1, installed 2001-04-02T10:00:00+09:00, removed 2012-08-20T10:00:00+09:00
+          a.xml:8: TRM3, installed 2001-04-02T10:00:00+09:00, not removed (correction of 2012-08-20+09:00)
+
+      """
+  })
+}
+
+test "a removal is replaced by a later correction, another removal or a withdrawal" with scenarios {
+  with_tool(() => {
+    corrected = "<model>TRM1</model><serial>0220</serial>"
+    write_file(
+      "a.xml",
+      """
+        <stationLog station="A" utcOffset="+09:00">
+        <antennas><antenna id="a1"><model>TRM1</model><serial>0202</serial>{installed}<removed>2012-08-20</removed></antenna></antennas>
+        <receivers><receiver id="r1"><model>RX</model>{installed}<removed>2030-05-01T10:00:00</removed></receiver></receivers>
+        <mounts>
+          <mount id="m0"><model>tripod</model>{installed}<removed>2012-08-20</removed></mount>
+          <mount id="m1"><model>pillar</model>{installed}</mount>
+        </mounts>
+        <corrections>
+          {antenna_correction("2004-01-15", corrected)}
+          {antenna_correction("2012-08-21", corrected)}
+          <correction issued="2004-01-15"><receiver id="r1"><model>RX</model>{installed}<removed>2003-05-01T10:00:00</removed></receiver></correction>
+          <correction issued="2004-01-15"><mount id="m0"><withdrawn/></mount></correction>
+        </corrections></stationLog>
+        """,
+    )
+    expect run_command("a.xml").stdout == """
+      Timeline of A
+        2001-04-02T10:00:00+09:00 to 2003-05-01T10:00:00+09:00
+          antenna   known      TRM1, serial 0220 [a1, corrected]
+          receiver  known      RX [r1, corrected]
+          mount     known      pillar [m1]
+        2003-05-01T10:00:00+09:00 onward
+          antenna   known      TRM1, serial 0220 [a1, corrected]
+          receiver  gap
+          mount     known      pillar [m1]
+
+      Contradictions: 0
+
+      """
+  })
+}
+
 // Returns the label of each jump in the example.
 fn labels_with(options: Str) -> Text {
   output = run_command("hill.xml lake.xml --jumps jumps.csv {options}".trim()).stdout
