@@ -2,6 +2,7 @@
 part proofs/corrections
 
 import ./equipment { EntryKey, Installation, Record, Statement, has_no_repeats, is_repeat }
+import ./window { Window }
 
 // An entry, with each version of it that no later correction replaces.
 pub data Entry { key: EntryKey, versions: List<Statement>, has_original: Bool }
@@ -199,5 +200,41 @@ pub spec fn is_recorded(statement: Statement, records: [Record]) -> Bool {
 pub spec fn are_records_of(records: [Record], statements: [Statement]) -> Bool {
   (every record in records { is_supported(record, statements) }) and every statement in statements {
     if stands(statement, statements) { is_recorded(statement, records) }
+  }
+}
+
+spec fn was_issued_after(statement: Statement, event: Window) -> Bool {
+  statement.issued is some(issued) and every a: Moment, b: Moment {
+    if event.has(a) and issued.has(b) { a < b }
+  }
+}
+
+// An original's removal isn't lost to a correction whose author may not have known of it.
+pub proof fn removal_is_kept(
+  original: Statement,
+  removed: Window,
+  statements: [Statement],
+  records: [Record],
+) {
+  require are_records_of(records, statements), statements.has(original)
+  require original.issued is none and original.installation?.removed == removed
+
+  spec is_outdated = any other in statements {
+    other.key == original.key and was_issued_after(other, removed)
+  }
+
+  spec is_withdrawn = any other in statements {
+    other.key == original.key and other.installation is none
+  }
+
+  // Unless a correction surely came after it, the entry is still on record as removed, or
+  // withdrawn.
+  claim is_outdated or is_withdrawn or any record in records {
+    record.key == original.key and record.installation.removed is not none
+  }
+
+  // And any record that has the equipment still there is disputed.
+  claim is_outdated or every record in records {
+    if record.key == original.key and record.installation.removed is none { record.is_disputed }
   }
 }

@@ -48,8 +48,15 @@ data Piece { kind: Kind, id: Id, span: Span, is_disputed: Bool }
 
 fn Version.outdates(self, other: Version) -> Bool {
   mine = @issued else return false
-  theirs = other.issued else return true
+  theirs = other.issued else return false
   mine.all(a => theirs.all(b => b < a))
+}
+
+fn Version.overrules(self, original: Version) -> Bool {
+  issued = @issued else return false
+  if @span?.outs != [far_ahead] { return true }
+  removal = original.span?.outs else return true
+  removal == [far_ahead] or issued.all(a => removal.all(b => b < a))
 }
 
 fn Piece.overlaps(self, other: Piece) -> Bool {
@@ -110,9 +117,11 @@ fn History.has_no_time_for(self, piece: Piece) -> Bool {
 }
 
 fn History.add_entry(edit self, kind: Kind, id: Id, versions: [Version]) {
+  left = versions.filter(version => not versions.any(other => other.outdates(version)))
   var spans = List<Span?>()
-  for version in versions {
-    if not versions.any(other => other.outdates(version)) { spans.push_unique(version.span) }
+  for version in left {
+    if version.issued is none and left.any(other => other.overrules(version)) { continue }
+    spans.push_unique(version.span)
   }
 
   is_orphan = versions.all(each => each.issued is not none)
