@@ -1,11 +1,10 @@
 # Notes
 
 ## Open questions about the spec
-- **Should a correction erase a removal that's dated after it?** Say that an antenna's serial is
-  corrected in 2004, and `<removed>` is added to the original in 2012. The correction restates the
-  whole entry, so the antenna is shown as still there, with no warning. The same log could also mean
-  that a mistyped removal was corrected, and originals have no date to tell these apart. The alternative
-  is a conflict, which in that second case only an edit of the original could settle.
+- **Should a removal that's written in a correction be protected too?** Say that a correction issued in
+  2004 has a removal in 2012, and one issued in 2005 has none. Corrections replace one another by their
+  dates alone, as the owner asked, so that removal goes with no warning, unless the original has it too.
+  Rule 7 could be read to cover it. The alternative is a conflict, as for an original.
 - **Should a jump list every coinciding jump at an unknown distance?** It does. With four logs and a
   national list of 78,000 jumps, that makes 1.4 GB of JSON. The alternative is to give a count.
 
@@ -15,7 +14,9 @@
 3. Records that conflict are all shown. The program never picks one.
 4. A change recorded only by date may have happened at any time in that day.
 5. A jump shared with a neighboring station is never dismissed as maintenance.
-6. A later correction replaces what it corrects, whatever order the files come in.
+6. A later correction replaces what it corrects, except as rule 7 says, whatever order the files come in.
+7. An original's removal never vanishes because of a correction that gives none and may have been issued
+   before it, whatever order the files come in.
 
 ## Other rules
 - Logs are in the program's own XML (README.md), and not in GeodesyML.

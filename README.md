@@ -37,6 +37,12 @@ which are combined. Anything that isn't listed here is refused, with its file an
 The correction that was issued last replaces the entry and its earlier corrections. A new firmware or
 height is a new entry.
 
+There's one limit. If the original has a removal, a correction that restates the entry without one only
+replaces it if it was issued after that removal, however the dates are read. Otherwise the log can't say
+which is right, so both stand, as versions that disagree. A new correction settles it: one that gives a
+removal, withdraws the entry, or is issued after the removal. A correction that has itself been replaced
+counts for nothing here.
+
 **The jump list** is CSV with the columns `station` and `time`, and optionally `east_mm`, `north_mm`
 and `up_mm`. Give the logs of all its stations, since those say where they are. Without them, each
 jump lists every other one of its time, and a national report can run to gigabytes.
@@ -78,8 +84,10 @@ it always does.
   when some reading of their dates brings them within the tolerance.
 
 **Corrections**
-- A correction replaces its entry's original, and another correction of that entry exactly when it was
-  issued later, however their dates are read.
+- A correction replaces another of its entry exactly when it was issued later, however their dates are
+  read. One that's left replaces each original, with just the limit above.
+- So if an original has a removal, and no correction surely came after that, the entry is still on record
+  as removed, unless a correction withdraws it. Any record that has it still there is disputed.
 - In whatever order the logs come, a station's records are just what its own logs say that hasn't been
   replaced or withdrawn. A record is disputed exactly when a different version stands too, or it has no
   original. An undisputed entry counts once, however often it's repeated.

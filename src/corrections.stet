@@ -4,7 +4,7 @@ part proofs/corrections
 import ./equipment { EntryKey, Installation, Record, Statement, has_no_repeats, is_repeat }
 import ./window { Window }
 
-// An entry, with each version of it that no later correction replaces.
+// An entry, with each version of it that no correction replaces.
 pub data Entry { key: EntryKey, versions: List<Statement>, has_original: Bool }
 
 pub fn Entry.has_rival_versions(self) -> Bool { @versions.size > 1 }
@@ -42,34 +42,53 @@ spec fn Entry.is_kept_in(self, records: [Record]) -> Bool {
   }
 }
 
-// Corrections from the same day can't be put in order, so neither replaces the other.
-fn replaces(later: Statement, earlier: Statement) -> Bool {
-  // Only a correction replaces anything, and it always replaces an original.
-  claim if later.issued is none { not result } else if earlier.issued is none { result }
+spec fn was_issued_after(statement: Statement, event: Window) -> Bool {
+  statement.issued is some(issued) and every a: Moment, b: Moment {
+    if event.has(a) and issued.has(b) { a < b }
+  }
+}
 
-  // It replaces another correction exactly when it came later, however their dates are read.
-  claim if later.issued is some(mine) and earlier.issued is some(theirs) {
-    result == every a: Moment, b: Moment {
-      if mine.has(a) and theirs.has(b) { b < a }
-    }
+// Corrections from the same day can't be put in order, so neither replaces the other.
+fn replaces_correction(later: Statement, earlier: Statement) -> Bool {
+  // One correction replaces another exactly when it came later, however their dates are read.
+  claim result == (earlier.issued is some(theirs) and was_issued_after(later, theirs))
+
+  later.issued is some(mine) and earlier.issued is some(theirs) and theirs.is_before(mine)
+}
+
+// An original has no date, and its removal may have been added after a correction that gives none.
+fn replaces_original(correction: Statement, original: Statement) -> Bool {
+  // Only a correction replaces an original. It always does, unless it restates the entry without
+  // the original's removal, and then it does exactly when it came after that removal.
+  claim if correction.issued is none or original.issued is not none {
+    not result
+  } else if correction.installation is some(restated)
+      and restated.removed is none
+      and original.installation?.removed is some(removed) {
+    result == was_issued_after(correction, removed)
+  } else {
+    result
   }
 
-  issued = later.issued else return false
-  issued_earlier = earlier.issued else return true
-  issued_earlier.is_before(issued)
+  if original.issued is not none { return false }
+  issued = correction.issued else return false
+  removed = original.installation?.removed else return true
+  restated = correction.installation else return true
+  restated.removed is not none or removed.is_before(issued)
 }
 
 // Returns the statements about one entry that still stand, leaving out those that repeat another.
 fn standing_versions(statements: [Statement]) -> List<Statement> {
-  // Nothing that a later correction replaced is used.
-  claim every version in result {
-    statements.has(version) and not statements.any(other => replaces(other, version))
-  }
+  proved require every a in statements, b in statements { a.key == b.key }
+
+  // Nothing that a correction replaced is used.
+  claim every version in result { stands(version, statements) }
 
   // Whatever wasn't replaced is kept, even if it disagrees with the rest.
   claim every statement in statements {
-    statements.any(other => replaces(other, statement))
-      or result.any(version => version.installation == statement.installation)
+    if stands(statement, statements) {
+      result.any(version => version.installation == statement.installation)
+    }
   }
 
   // A repeat isn't a rival.
@@ -79,9 +98,10 @@ fn standing_versions(statements: [Statement]) -> List<Statement> {
   claim result.is_empty() == statements.is_empty()
 
   proof some_statement_is_latest(statements)
+  latest = statements.filter(each => not statements.any(other => replaces_correction(other, each)))
   var versions = List<Statement>()
-  for statement in statements {
-    if statements.any(other => replaces(other, statement)) { continue }
+  for statement in latest {
+    if latest.any(other => replaces_original(other, statement)) { continue }
     if not versions.any(version => version.installation == statement.installation) {
       versions.push(statement)
     }
@@ -90,10 +110,19 @@ fn standing_versions(statements: [Statement]) -> List<Statement> {
   versions
 }
 
-// A statement stands if it was made, and no later correction of its entry was.
-pub spec fn stands(statement: Statement, statements: [Statement]) -> Bool {
+// It was made, and is an original, or a correction that no later one of its entry replaces.
+spec fn is_latest(statement: Statement, statements: [Statement]) -> Bool {
   statements.has(statement) and every other in statements {
-    not (other.key == statement.key and replaces(other, statement))
+    not (other.key == statement.key and replaces_correction(other, statement))
+  }
+}
+
+// The latest corrections stand, and so does an original that none of those replaces.
+pub spec fn stands(statement: Statement, statements: [Statement]) -> Bool {
+  is_latest(statement, statements) and every other in statements {
+    not (other.key == statement.key
+      and is_latest(other, statements)
+      and replaces_original(other, statement))
   }
 }
 
@@ -200,12 +229,6 @@ pub spec fn is_recorded(statement: Statement, records: [Record]) -> Bool {
 pub spec fn are_records_of(records: [Record], statements: [Statement]) -> Bool {
   (every record in records { is_supported(record, statements) }) and every statement in statements {
     if stands(statement, statements) { is_recorded(statement, records) }
-  }
-}
-
-spec fn was_issued_after(statement: Statement, event: Window) -> Bool {
-  statement.issued is some(issued) and every a: Moment, b: Moment {
-    if event.has(a) and issued.has(b) { a < b }
   }
 }
 

@@ -49,22 +49,64 @@ test "a correction of an entry that's in no log is kept, and disputed" {
   expect outcome([says(1, "A", kind: :mount), says(2, "B", "2012-01-01")]) == "A B?"
 }
 
-table Issued | text: Str? {
-  original   | none
-  day        | "2012-01-01"
-  morning    | "2012-01-01T09:00:00"
-  evening    | "2012-01-01T21:00:00"
-  next_day   | "2012-01-02"
+fn removing(statement: Statement, removed: Str) -> Statement {
+  model = statement.installation?.equipment.model else panic("it isn't a withdrawal")
+  Statement { ..statement, installation: stay(model, "2001-01-01", removed) }
+}
+
+// The original A has a removal, and its correction B has none.
+fn outcome_of_removal(removed: Str, issued: Str) -> Text {
+  outcome([removing(says(1, "A"), removed), says(2, "B", issued)])
+}
+
+test outcome_of_removal {
+  "2012-08-20", "2004-01-15"                   => "A? B?"
+  "2012-08-20", "2012-08-20T23:59:59"          => "A? B?"
+  "2012-08-20", "2012-08-21T00:00:00"          => "B"
+  "2012-08-20", "2012-08-21+09:00"             => "A? B?"
+  "2012-08-20T00:00:00", "2012-08-20"          => "A? B?"
+  "2012-08-20T10:00:00", "2012-08-20T10:00:00" => "A? B?"
+  "2012-08-20T10:00:00", "2012-08-20T10:00:01" => "B"
+  "9999-12-31", "2027-01-01"                   => "A? B?"
+}
+
+test "each original is compared with every correction that stands" {
+  removed = removing(says(1, "A"), "2012-08-20T10:00:00")
+  expect outcome([removed, says(2, "B"), says(3, "C", "2004-01-15")]) == "A? C?"
+
+  // The second correction only repeats the first, but is the one that surely came after.
+  expect outcome([removed, says(2, "B", "2012-08-20"), says(3, "B", "2012-08-20T11:00:00")]) == "B"
+}
+
+test "a new correction settles a disputed removal" {
+  disputed: List<Statement> = [removing(says(1, "A"), "2012-08-20"), says(2, "B", "2004-01-15")]
+  expect outcome(disputed + [says(3, "C", "2013-01-01")]) == "C"
+  expect outcome(disputed + [removing(says(3, "C", "2005-01-01"), "2012-08-20")]) == "C"
+  expect outcome(disputed + [says(3, none, "2005-01-01")]) == ""
+}
+
+test "a correction's removal is replaced by a later correction, even one from before it" {
+  foretold = removing(says(2, "B", "2004-01-15"), "2012-08-20")
+  expect outcome([says(1, "A"), foretold, says(3, "C", "2005-01-01")]) == "C"
+}
+
+table When | text: Str? {
+  unset    | none
+  day      | "2012-01-01"
+  morning  | "2012-01-01T09:00:00"
+  evening  | "2012-01-01T21:00:00"
+  next_day | "2012-01-02"
 }
 
 type Model = a | b
 
 test "no entry is lost, and the order of the logs doesn't matter" (
-  said: List<(Kind, Model?, Issued)>,
+  said: List<(Kind, Model?, When, When)>,
 ) {
   var statements = List<Statement>()
-  for line, (kind, model, issued) in said {
-    statements.push(says(line, model?.name, issued.text, kind))
+  for line, (kind, model, issued, removed) in said {
+    installation = model.map(each => stay(each.name, "2001-01-01", removed.text))
+    statements.push(Statement { ..says(line, none, issued.text, kind), installation })
   }
 
   entries = apply(statements)

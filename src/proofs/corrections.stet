@@ -3,7 +3,7 @@ part of corrections
 
 proof fn some_statement_is_latest(statements: [Statement]) {
   claim statements.size == 0 or any latest in statements {
-    every other in statements { not replaces(other, latest) }
+    every other in statements { not replaces_correction(other, latest) }
   }
 
   if statements.size > 0 { some_statement_is_latest(statements[..statements.size - 1]) }
@@ -51,4 +51,9 @@ pub proof fn order_is_ignored(records: [Record], statements: [Statement], reorde
   claim every entry: Entry {
     if entry.follows(statements) { entry.follows(reordered) }
   }
+
+  claim every each: Statement { stands(each, statements) == stands(each, reordered) }
+
+  prove every each: Statement { is_latest(each, statements) == is_latest(each, reordered) }
+  prove every each: Statement { stands(each, statements) == stands(each, reordered) }
 }
