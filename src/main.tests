@@ -247,6 +247,51 @@ test "a jump at a station with no log is reported, and casts doubt on maintenanc
   })
 }
 
+// On 11 March 2011, A and nine stations with no log jump, N9 twice. Two more jump half a day away.
+fn crowded_list() -> Text {
+  codes = ["N9", "N8", "N7", "N6", "N5", "N4", "N3", "N2", "N1", "N9"]
+  "station,time\nA,2011-03-11\nLATE,2011-03-12T12:00:00\n"
+    + codes.map(code => "{code},2011-03-11\n").join("")
+    + "EARLY,2011-03-10T12:00:00\n"
+}
+
+test "the text names ten stations at an unknown distance, and counts the rest" with scenarios {
+  with_tool(() => {
+    write_file("a.xml", log_of_a())
+    write_file("j.csv", crowded_list())
+    lines = run_command("a.xml --jumps j.csv").stdout.lines()
+    expect lines.filter_map(line => line.strip_prefix("    jumped at an unknown distance: ")) == [
+      "EARLY, N9, N8, N7, N6, N5, N4, N3, N2, N1 and 1 more",
+      "A, N9, N8, N7, N6, N5, N4, N3, N2, N1",
+      "EARLY, A, N8, N7, N6, N5, N4, N3, N2, N1 and 1 more",
+      "EARLY, A, N9, N7, N6, N5, N4, N3, N2, N1 and 1 more",
+      "EARLY, A, N9, N8, N6, N5, N4, N3, N2, N1 and 1 more",
+      "EARLY, A, N9, N8, N7, N5, N4, N3, N2, N1 and 1 more",
+      "EARLY, A, N9, N8, N7, N6, N4, N3, N2, N1 and 1 more",
+      "EARLY, A, N9, N8, N7, N6, N5, N3, N2, N1 and 1 more",
+      "EARLY, A, N9, N8, N7, N6, N5, N4, N2, N1 and 1 more",
+      "EARLY, A, N9, N8, N7, N6, N5, N4, N3, N1 and 1 more",
+      "EARLY, A, N9, N8, N7, N6, N5, N4, N3, N2 and 1 more",
+      "EARLY, A, N8, N7, N6, N5, N4, N3, N2, N1 and 1 more",
+      "A, N9, N8, N7, N6, N5, N4, N3, N2, N1",
+    ]
+  })
+}
+
+test "the JSON holds ten jumps at an unknown distance, and counts them all" with scenarios {
+  with_tool(() => {
+    write_file("a.xml", log_of_a())
+    write_file("j.csv", crowded_list() + "A,2015-01-01\n")
+    output = run_command("a.xml --jumps j.csv --json").stdout
+    labeled = json.parse(output).at("jumps").items().list()
+    expect labeled[0].at("unplaced_jumps").items().map(each => each.at("station").text()).join(" ")
+      == "EARLY N9 N8 N7 N6 N5 N4 N3 N2 N1"
+    expect labeled.map(each => each.at("unplaced_jump_count").json()).join(" ")
+      == "12 11 11 12 12 12 12 12 12 12 12 11 11 0"
+    expect output.contains(`"unplaced_jumps":[],"unplaced_jump_count":0,"still_neighbors":[]`)
+  })
+}
+
 test "--json gives the same findings, with times in UTC" with scenarios {
   with_tool(() => {
     report = json.parse(run_command("hill.xml lake.xml --jumps jumps.csv --json").stdout)
