@@ -4,7 +4,7 @@ import server/scenarios { CommandResult, run_command, start_command, write_file 
 import ./model
 import ./samples { on }
 import ./window { Window }
-import ./world { Edits, World }
+import ./world { Edits, When, World }
 
 const hill: [u8] = embed "../examples/hill.xml"
 const lake: [u8] = embed "../examples/lake.xml"
@@ -439,6 +439,7 @@ fn jump_findings(jump: json.Node) -> List<Text> {
     }
   }
 
+  found.push("{jump.at("unplaced_jump_count").int()} unplaced")
   for code in jump.at("still_neighbors").items() { found.push("{code.text()} stayed still") }
   found
 }
@@ -551,5 +552,52 @@ test "the text report on drawn logs says what the JSON does, line for line" (edi
     expected.append(["", "Jumps: {labeled.size}"])
     for each in labeled { expected.append(jump_lines(each, stations)) }
     expect run_command(arguments).stdout.lines().map(evened) == expected.map(line => evened(line))
+  })
+}
+
+type Stranger = Int where 0 <= it <= 19
+type Few = Int where 0 <= it <= 30
+
+// A's antenna is swapped, and it jumps. So do stations with no log, and last of all its neighbor B.
+test "only the jumps at an unknown distance are cut short, and the label heeds them all" (
+  drawn: [(Stranger, When); 30],
+  unplaced_count: Few,
+  neighbor_count: Few,
+) with scenarios {
+  unplaced = drawn[..unplaced_count].map(((number, when)) => ("N{number}", when.written()))
+  in_order = unplaced.sorted_by(((_, time)) => on(time).first)
+  var codes = List<Text>()
+  for (code, _) in in_order { codes.push_unique(code) }
+
+  label = if neighbor_count > 0 {
+    "shared"
+  } else if unplaced_count > 0 {
+    "possible_maintenance"
+  } else {
+    "maintenance"
+  }
+
+  with_tool(() => {
+    rows = unplaced.map(((code, time)) => "{code},{time}\n").join("")
+    write_file("x.csv", "station,time\n" + rows + "B,2005-06-05\n".repeat(neighbor_count))
+    files = World.after([:swap(:a, :antenna, When { day: 1, quarter: none })]).write_files()
+    arguments = "{files} --jumps x.csv --within 100h"
+
+    report = json.parse(run_command("{arguments} --json").stdout)
+    labeled = report.at("jumps").item(0)
+    expect labeled.at("label").text() == label
+    expect labeled.at("unplaced_jumps").items().map(jump_text)
+      == in_order.first_items(10).map(((code, time)) => "{code} {time}")
+    expect labeled.at("unplaced_jump_count").int() == unplaced_count
+    expect labeled.at("neighbor_jumps").items().count() == neighbor_count
+
+    text = run_command(arguments).stdout
+    (_, some(rest)) = text.cut_text("  A 2005-06-01: {label}\n") else panic("A has that label")
+    lines = rest.lines()
+    evidence = lines[..(lines.find_where(line => not line.starts_with("    ")) else lines.size)]
+    more = if codes.size > 10 { " and {codes.size - 10} more" } else { "" }
+    named = evidence.filter_map(line => line.strip_prefix("    jumped at an unknown distance: "))
+    expect named.join("\n") == codes.first_items(10).join(", ") + more
+    expect evidence.count(line => line.contains("neighbor jumped")) == neighbor_count
   })
 }

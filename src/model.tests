@@ -244,10 +244,11 @@ fn Model.findings_on(self, jump: Listed) -> List<Text> {
     found.push("neighbor_jumps {other.site.code} {other.when.written()}")
   }
 
-  for other in unplaced {
+  for other in unplaced.sorted_by(each => hours(each.when)[0]).first_items(10) {
     found.push("unplaced_jumps {other.site.code} {other.when.written()}")
   }
 
+  found.push("{unplaced.size} unplaced")
   for site in still { found.push("{site.code} stayed still") }
   found
 }
