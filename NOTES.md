@@ -5,8 +5,6 @@
   2004 has a removal in 2012, and one issued in 2005 has none. Corrections replace one another by their
   dates alone, as the owner asked, so that removal goes with no warning, unless the original has it too.
   Rule 7 could be read to cover it. The alternative is a conflict, as for an original.
-- **Should a jump list every coinciding jump at an unknown distance?** It does. With four logs and a
-  national list of 78,000 jumps, that makes 1.4 GB of JSON. The alternative is to give a count.
 
 ## Rules that must always hold
 1. A station's periods never overlap, and no time between them goes missing.
@@ -17,6 +15,7 @@
 6. A later correction replaces what it corrects, except as rule 7 says, whatever order the files come in.
 7. An original's removal never vanishes because of a correction that gives none and may have been issued
    before it, whatever order the files come in.
+8. Shortening the evidence changes no label, and the report says how much was left out.
 
 ## Other rules
 - Logs are in the program's own XML (README.md), and not in GeodesyML.

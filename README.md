@@ -44,8 +44,7 @@ removal, withdraws the entry, or is issued after the removal. A correction that 
 counts for nothing here.
 
 **The jump list** is CSV with the columns `station` and `time`, and optionally `east_mm`, `north_mm`
-and `up_mm`. Give the logs of all its stations, since those say where they are. Without them, each
-jump lists every other one of its time, and a national report can run to gigabytes.
+and `up_mm`. Give the logs of all its stations, since those say where they are.
 
 **A time** is a date (`2011-03-11`), which means any time in that day, or an instant
 (`2011-03-11T14:46:18`). Either may end in `Z` or an offset. Otherwise it's at the log's `utcOffset`,
@@ -73,6 +72,11 @@ different positions. Each jump gets the first label that fits:
 | `possible_maintenance` | The equipment changed, but one of those conditions fails. |
 | `unexplained` | All the equipment is known, and none of it changed. |
 | `incomplete_log` | No change is recorded, but the log is missing, or has a gap or a conflict then. |
+
+A label takes every jump into account, and comes with all the nearby changes and neighbors' jumps. But
+those at an unknown distance are cut short. They're taken by earliest start, with ties as given. The text
+names the first ten different stations, and ends with ` and N more` if there are other stations. In the
+JSON, `unplaced_jumps` holds the first ten jumps, and `unplaced_jump_count` counts them all.
 
 ## What's proved, and what's tested
 Apart from dates, the proofs start from the logs and jumps once they're read. They stop at the findings,
@@ -118,8 +122,9 @@ it always does.
   coinciding jump is at any other station that isn't known to be far away.
 - An `unexplained` jump has all its equipment `known` for its whole day or instant, and for the
   tolerance on either side.
-- Whatever its label, it comes with every nearby change, every coinciding jump at a neighbor or an
-  unknown distance, and every neighbor that was running and stayed still, and with no others.
+- Whatever its label, its evidence has every nearby change, every coinciding jump at a neighbor or an
+  unknown distance, and every neighbor that was running and stayed still, and no others. Cutting that to
+  ten and a count comes after the label, and is only tested.
 
 **Only tested** are:
 - Reading the XML, the CSV, offsets and times of day, and passing on the files and options.

@@ -42,7 +42,8 @@ data LabeledView {
   label: Label,
   changes: List<ChangeView>,
   neighbor_jumps: List<JumpView>,
-  unplaced_jumps: List<JumpView>,
+  unplaced_jumps: List<JumpView>,  // just the first few
+  unplaced_jump_count: Int,
   still_neighbors: List<Text>,
 }
 
@@ -123,7 +124,9 @@ fn labeled_view(labeled: LabeledJump) -> LabeledView {
     label: labeled.label,
     changes: labeled.evidence.changes.map(change_view),
     neighbor_jumps: labeled.evidence.neighbor_jumps.map(jump_view),
-    unplaced_jumps: labeled.evidence.unplaced_jumps.map(jump_view),
+    unplaced_jumps: labeled.evidence.unplaced_jumps.first_items(wording.max_unplaced)
+      .map(jump_view),
+    unplaced_jump_count: labeled.evidence.unplaced_jumps.size,
     still_neighbors: labeled.evidence.still_neighbors,
   }
 }

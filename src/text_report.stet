@@ -80,7 +80,9 @@ fn jump_lines(labeled: LabeledJump, offset: time.Offset?) -> List<Text> {
   for jump in evidence.neighbor_jumps { lines.push("    neighbor jumped: {jump_text(jump)}") }
   if not evidence.unplaced_jumps.is_empty() {
     codes = Set.of(evidence.unplaced_jumps.map(jump => jump.station)).keys()
-    lines.push("    jumped at an unknown distance: {codes.join(", ")}")
+    named = codes.first_items(wording.max_unplaced)
+    more = if codes.size > named.size { " and {codes.size - named.size} more" } else { "" }
+    lines.push("    jumped at an unknown distance: {named.join(", ")}{more}")
   }
 
   if not evidence.still_neighbors.is_empty() {

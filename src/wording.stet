@@ -3,6 +3,9 @@ import time
 import ./contradictions { Contradiction }
 import ./equipment { EntryKey, Installation, Kind, Record, Source, Statement }
 
+// A report gives this many of the stations or jumps at an unknown distance, and counts the rest.
+pub const max_unplaced = 10
+
 pub fn entry(key: EntryKey) -> Text { "{key.kind} {key.id}" }
 
 pub fn equipment(record: Record) -> Text {
