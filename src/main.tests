@@ -345,6 +345,23 @@ test "a bad list of jumps stops the run" with scenarios {
   })
 }
 
+test "columns may share a name, unless they're read" with scenarios {
+  with_tool(() => {
+    write_file("a.xml", log_of_a())
+    header = "station,time,east_mm,sigma,north_mm,sigma,up_mm,sigma"
+    write_file("j.csv", "{header}\nA,2012-08-20,1.2,0.2,-0.8,0.3,6.5,0.9\n")
+    (_, listed) = run_command("a.xml --jumps j.csv").stdout.cut_text("Jumps: 1\n")
+    expect listed == """
+        A 2012-08-20 (east 1.2 mm, north -0.8 mm, up 6.5 mm): unexplained
+          no neighbor is known to have been running
+
+      """
+
+    write_file("j.csv", "station,time,up_mm,Up_mm\nA,2012-08-20,6.5,0.9\n")
+    expect run_command("a.xml --jumps j.csv") == refused("j.csv:1: two columns have the same name")
+  })
+}
+
 test "a log can't put a line of its own in the report" with scenarios {
   with_tool(() => {
     write_file("x.xml", `<stationLog station="A&#10;B" utcOffset="Z"/>`)
