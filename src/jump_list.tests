@@ -46,11 +46,53 @@ fn refusal(text: Str) -> Text {
 }
 
 test refusal {
-  "station,time"                         => "accepted"
-  ""                                     => "1: the first row must name the columns station and time"
-  "TSKB,2011-03-11"                      => "1: the first row must name the columns station and time"
-  "station,time\n ,2011-03-11"           => "2: the station is missing"
+  "station,time"                           => "accepted"
+  ""                                       => "1: the first row must name the columns station and time"
+  "TSKB,2011-03-11"                        => "1: the first row must name the columns station and time"
+  "station,time\n ,2011-03-11"             => "2: the station is missing"
   "station,time\nA,2011-03-11\n\nA,2011.19\nA,2011-03-11\n" => "4: expected a date or a time, such as 2011-03-11 or 2011-03-11T14:46:18, not '2011.19'"
-  "station,time\nA"                      => "2: a row has a different number of cells than the header"
-  "station,time,up_mm\nA,2011-03-11,NaN" => "2: up_mm must be a number"
+  "station,time\nA"                        => "2: a row has a different number of cells than the header"
+  "station,time,up_mm\nA,2011-03-11,NaN"   => "2: up_mm must be a number"
+  "station,time,east_mm\nA,2011-03-11,1mm" => "2: east_mm must be a number"
+  "station,time,up_mm\nA,2011-03-11,\t4 \nA,2011-03-11, " => "accepted"
+  "station,time\nA,2011-03-11,"            => "2: a row has a different number of cells than the header"
+  "\n\nstation,time,time"                  => "3: two columns have the same name"
+}
+
+table Column | heading: Str | cell: Str {
+  station    | "station"    | "A"
+  time       | "time"       | "2011-03-11"
+  east       | "east_mm"    | "1"
+  north      | "north_mm"   | "2"
+  up         | "up_mm"      | "3"
+}
+
+table Ignored | heading: Str {
+  sigma       | "sigma"
+  loud        | " SIGMA"
+  almost      | "up_mm2"
+  empty       | ""
+  space       | " "
+  broken      | "\"a,\nb\""
+}
+
+type Place = Int where 0 <= it <= 9
+
+// Returns a list of one jump, with these columns put among the five that are read.
+fn list_with(more: [(Text, Place)]) -> Text {
+  var columns: List<(Text, Text)> = Column.all.map(each => ("{each.heading}", "{each.cell}"))
+  for (heading, place) in more { columns.insert(place % (columns.size + 1), (heading, "7")) }
+  "{columns.map(each => each.0).join(",")}\n{columns.map(each => each.1).join(",")}\n"
+}
+
+test "ignored columns change nothing, and a column that's read can't be repeated among them" (
+  ignored: List<(Ignored, Place)>,
+  repeated: Column,
+  place: Place,
+) {
+  more = ignored.map(((column, at)) => ("{column.heading}", at))
+  expect parse(list_with(more)) == parse(list_with([]))
+
+  heading = each("{repeated.heading}", " {repeated.heading.upper_ascii()}\u{3000}")
+  expect refusal(list_with(more + [(heading, place)])) == "1: two columns have the same name"
 }
