@@ -50,6 +50,5 @@
   jump's day, or at its instant.
 - A station is at an unknown distance if either has no log or no position, or if their logs give
   positions both inside and outside the radius. Distances are on a sphere.
-- Jumps are reported in the order given, repeats included. Other columns in their list are ignored,
-  but no two columns may have the same name.
+- Jumps are reported in the order given, repeats included.
 - If `--within` or `--radius-km` is repeated, the last one counts.

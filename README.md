@@ -44,7 +44,9 @@ removal, withdraws the entry, or is issued after the removal. A correction that 
 counts for nothing here.
 
 **The jump list** is CSV with the columns `station` and `time`, and optionally `east_mm`, `north_mm`
-and `up_mm`. Give the logs of all its stations, since those say where they are.
+and `up_mm`. None of those five may be repeated, even in another case or with spaces around it. Other
+columns are ignored, and may share a name. Give the logs of all its stations, since those say where
+they are.
 
 **A time** is a date (`2011-03-11`), which means any time in that day, or an instant
 (`2011-03-11T14:46:18`). Either may end in `Z` or an offset. Otherwise it's at the log's `utcOffset`,

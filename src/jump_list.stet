@@ -4,7 +4,7 @@ import unicode
 import ./station_log { station_code }
 import ./window { Window }
 
-pub type Millimeters = F64 where it.is_finite(), "must be a number"
+pub type Millimeters = F64 where it.is_finite()
 
 // The displacement is only passed on to the report.
 pub data Jump {
@@ -16,55 +16,67 @@ pub data Jump {
   up_mm: Millimeters? = none,
 }
 
-data Row {
-  station: Text,
-  time: Text,
-  east_mm: Millimeters?,
-  north_mm: Millimeters?,
-  up_mm: Millimeters?,
-}
-
-Row is csv.Csv
-
 pub data BadList { line: Int, message: Text }
 
 pub fn parse(text: Str) -> List<Jump> {
-  read_rows(text) catch e {
-    fail match e {
-      BadList(bad) => bad
-      csv.ParseError(bad) => BadList { line: bad.line, message: "{bad.kind.message()}" }
-      csv.RecordError(bad) => BadList { line: bad.line, message: "{bad.column} {bad.message}" }
-    }
+  read_rows(text) catch csv.ParseError(bad) {
+    fail BadList { line: bad.line, message: "{bad.kind.message()}" }
   }
 }
 
+const read_columns: List<Text> = ["station", "time", "east_mm", "north_mm", "up_mm"]
+
+// `csv.named_reader` would refuse any repeated name, even that of a column that's ignored.
 fn read_rows(text: Str) -> List<Jump> {
-  var reader = csv.named_reader(text, ',')
-  reader.rename_columns(name => unicode.trim(name).lower_ascii())
-  if not reader.names.has("station") or not reader.names.has("time") {
+  var reader = csv.reader(text, ',')
+  names = if reader.next() { reader.row.map(name => unicode.trim(name).lower_ascii()) } else { [] }
+  if read_columns.any(column => names.count(name => name == column) > 1) {
+    fail csv.ParseError { line: reader.line, kind: :duplicate_column }
+  }
+
+  if not names.has("station") or not names.has("time") {
     fail BadList { line: 1, message: "the first row must name the columns station and time" }
   }
 
-  options = csv.RecordOptions { allow_missing: ["east_mm", "north_mm", "up_mm"], trim_cells: true }
   var jumps = List<Jump>()
   while reader.next() {
-    Row { station, time: time_cell, east_mm, north_mm, up_mm } = reader.decode<Row>(options)
-    if station.is_blank() {
-      fail BadList { line: reader.line, message: "the station is missing" }
+    if reader.row.size != names.size {
+      fail csv.ParseError { line: reader.line, kind: :wrong_cell_count }
     }
 
-    time = unicode.trim(time_cell)
-    when = Window.parse(time, 0)
-      else fail BadList { line: reader.line, message: window.not_a_time(time) }
-    jumps.push(Jump {
-      station: station_code(station),
-      time,
-      window: when,
-      east_mm,
-      north_mm,
-      up_mm,
-    })
+    jumps.push(Row { names, cells: reader.row, line: reader.line }.jump())
   }
 
   jumps
+}
+
+data Row { names: [Text], cells: [Text], line: Int }
+
+// A column that the list lacks counts as empty.
+fn Row.cell(self, column: Str) -> Str {
+  at = @names.find_where(name => name == column) else return ""
+  @cells[at].trim_chars(padding)
+}
+
+const padding = ascii_set(" \t")
+
+fn Row.millimeters(self, column: Str) -> Millimeters? {
+  cell = @cell(column)
+  if cell.is_empty() { return none }
+  if cell.to_float() is some(number) and Millimeters.of(number) is some(mm) { return mm }
+  fail BadList { line: @line, message: "{column} must be a number" }
+}
+
+fn Row.jump(self) -> Jump {
+  east_mm = @millimeters("east_mm")
+  north_mm = @millimeters("north_mm")
+  up_mm = @millimeters("up_mm")
+  station = @cell("station")
+  if station.is_blank() {
+    fail BadList { line: @line, message: "the station is missing" }
+  }
+
+  time = unicode.trim(@cell("time"))
+  when = Window.parse(time, 0) else fail BadList { line: @line, message: window.not_a_time(time) }
+  Jump { station: station_code(station), time, window: when, east_mm, north_mm, up_mm }
 }
