@@ -1,5 +1,6 @@
 // These tests run the real main, with the real Go parser, on a simulated machine.
 import json
+import time
 import server/scenarios { CommandResult, run_command, start_command, write_file }
 import ./model
 import ./samples { on }
@@ -325,6 +326,20 @@ test "a jump is shared with a neighbor's that's in another list" with scenarios 
     write_file("y.csv", "time,station\n2003-06-12,HILL\n")
     lines = run_command("hill.xml lake.xml --jumps x.csv --jumps y.csv").stdout.lines()
     expect lines.has("  LAKE 2003-06-12: shared") and lines.has("  HILL 2003-06-12: shared")
+  })
+}
+
+test "both reports have all of 101 jumps, in the order given" with scenarios {
+  dates = List.filled_by(101, week => "{time.date(on("2010-01-01").first - week * 168h)}")
+  with_tool(() => {
+    write_file("a.xml", log_of_a())
+    write_file("j.csv", "station,time\n" + dates.map(date => "A,{date}\n").join(""))
+    (_, listed) = run_command("a.xml --jumps j.csv").stdout.cut_text("Jumps: 101\n")
+    evidence = "    no neighbor is known to have been running\n"
+    expect listed == dates.map(date => "  A {date}: unexplained\n{evidence}").join("")
+
+    report = json.parse(run_command("a.xml --jumps j.csv --json").stdout)
+    expect report.at("jumps").items().map(each => each.at("jump").at("time").text()) == dates
   })
 }
 

@@ -53,12 +53,20 @@ for row in range(ROWS):
                 f"{histories}</stationLog>"
             )
 
-with open("jumps.csv", "w") as listed:
-    listed.write("station,time\n")
-    listed.writelines(f"{code},{day(when)}\n" for code, when, _ in jumps)
+# Some jumps are listed twice, and the last part of the list is in a second file.
+jumps += jumps[::100]
+for name, part in [("jumps.csv", jumps[:50_000]), ("more.csv", jumps[50_000:])]:
+    with open(name, "w") as listed:
+        listed.write("station,time\n")
+        listed.writelines(f"{code},{day(when)}\n" for code, when, _ in part)
 
-command = [os.environ["PROGRAM"], "--json", "--jumps", "jumps.csv", *files]
-report = json.loads(subprocess.run(command, check=True, stdout=subprocess.PIPE).stdout)
+
+def run(*arguments):
+    command = [os.environ["PROGRAM"], "--jumps", "jumps.csv", "--jumps", "more.csv", *arguments]
+    return subprocess.run(command, check=True, stdout=subprocess.PIPE, text=True).stdout
+
+
+report = json.loads(run("--json", *files))
 
 assert len(report["stations"]) == ROWS * COLUMNS
 for station in report["stations"]:
@@ -70,3 +78,20 @@ assert len(report["jumps"]) == len(jumps)
 for (code, when, planted), labeled in zip(jumps, report["jumps"]):
     assert labeled["jump"] == {"station": code, "time": str(day(when))}, labeled
     assert labeled["label"] == ("shared" if when in QUAKE_DAYS else planted), labeled
+
+
+def headings_in(text):
+    listed = text.split(f"\nJumps: {len(jumps)}\n")[1]
+    return [line for line in listed.splitlines() if not line.startswith("    ")]
+
+
+assert headings_in(run(*files)) == [
+    f"  {each['jump']['station']} {each['jump']['time']}: {each['label']}" for each in report["jumps"]
+]
+
+# With four logs, nearly every jump is at an unknown distance. Each is reported, in a few lines.
+text = run(*files[:4])
+assert [line.split(":")[0] for line in headings_in(text)] == [
+    f"  {code} {day(when)}" for code, when, _ in jumps
+]
+assert len(text) < 300 * len(jumps), len(text)
