@@ -16,6 +16,7 @@
 7. An original's removal never vanishes because of a correction that gives none and may have been issued
    before it, whatever order the files come in.
 8. Shortening the evidence changes no label, and the report says how much was left out.
+9. Every jump in the lists is in the report, once for each time it's listed, in the order given.
 
 ## Other rules
 - Logs are in the program's own XML (README.md), and not in GeodesyML.
@@ -50,5 +51,4 @@
   jump's day, or at its instant.
 - A station is at an unknown distance if either has no log or no position, or if their logs give
   positions both inside and outside the radius. Distances are on a sphere.
-- Jumps are reported in the order given, repeats included.
 - If `--within` or `--radius-km` is repeated, the last one counts.

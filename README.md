@@ -82,8 +82,8 @@ JSON, `unplaced_jumps` holds the first ten jumps, and `unplaced_jump_count` coun
 
 ## What's proved, and what's tested
 Apart from dates, the proofs start from the logs and jumps once they're read. They stop at the findings,
-before those are printed. They hold for every input on which the program finishes, and don't say that
-it always does.
+before those are put in words or JSON. They hold for every input on which the program finishes, and
+don't say that it always does.
 
 **Dates**
 - A date with no time is read as every moment of its local day. Two events count as coinciding exactly
@@ -120,6 +120,8 @@ it always does.
   between two positions is only tested.
 
 **Jumps**
+- Each report, unless its output fails, labels every jump and passes it on to be written, once for each
+  time it's listed, in the order given. What's then written for a jump is only tested.
 - Every jump gets exactly the label that the table above gives it. So it's never `maintenance` if a
   coinciding jump is at any other station that isn't known to be far away.
 - An `unexplained` jump has all its equipment `known` for its whole day or instant, and for the
@@ -133,9 +135,8 @@ it always does.
 - Distances, which are compared with another formula to within a meter.
 - The order of the stations, records, contradictions and evidence, that no contradiction or piece of
   evidence is given twice, and which positions are quoted when logs disagree.
-- Both reports, and that they have every jump, in the order given. On drawn logs, corrections,
-  positions and jumps, the JSON is compared with a [slow model](src/model.tests), and the text
-  with the JSON.
+- What both reports say. On drawn logs, corrections, positions and jumps, the JSON is compared with a
+  [slow model](src/model.tests), and the text with the JSON.
 
-A script also runs a network of 1,300 stations, and another checks that a huge report is printed as
-it's worked out. The tests use made-up logs, and no real ones.
+A script also runs a network of 1,300 stations, and looks for each of its jumps in both reports. Another
+checks that a report is printed as it's worked out. The tests use made-up logs, and no real ones.

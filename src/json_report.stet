@@ -61,6 +61,15 @@ data ChangeView {
 }
 
 pub fn write(stations: [Station], labeler: Labeler?, add: fn([u8]) fails io.Error) {
+  // Every jump is labeled and written, once for each time it's listed, in the order given.
+  claim before write_jump(labeled, _) {
+    labeler is some(given) and given.has_at(write_jump.calls.size, labeled)
+  }
+
+  claim if succeeds {
+    write_jump.calls.size == (labeler?.jumps.size else 0) and write_jump never failed
+  }
+
   add(`{"stations":[`)
   for at, station in stations {
     if at > 0 { add(",") }
@@ -71,11 +80,15 @@ pub fn write(stations: [Station], labeler: Labeler?, add: fn([u8]) fails io.Erro
     add(`],"jumps":[`)
     for at, jump in given.jumps {
       if at > 0 { add(",") }
-      add(json.encode(labeled_view(given.label(jump))))
+      write_jump(given.label(jump), add)
     }
   }
 
   add(`]}` + "\n")
+}
+
+fn write_jump(labeled: LabeledJump, add: fn([u8]) fails io.Error) {
+  add(json.encode(labeled_view(labeled)))
 }
 
 fn station_view(station: Station) -> StationView {

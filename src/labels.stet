@@ -252,3 +252,8 @@ pub fn Labeler.label(self, jump: Jump) -> LabeledJump {
   proof equipment_stays_known(jump, @network, @tolerance)
   LabeledJump { jump, label: label_for(evidence), evidence }
 }
+
+// It's the jump at this place in the list, with the label and the evidence that `label` gives it.
+pub spec fn Labeler.has_at(self, at: Int, labeled: LabeledJump) -> Bool {
+  0 <= at < @jumps.size and labeled.jump == @jumps[at] and identical(labeled, @label(@jumps[at]))
+}

@@ -11,6 +11,15 @@ import ./window { moment_text }
 import ./wording
 
 pub fn write(stations: [Station], labeler: Labeler?, add: fn([u8]) fails io.Error) {
+  // Every jump is labeled and written, once for each time it's listed, in the order given.
+  claim before write_jump(labeled, _, _) {
+    labeler is some(given) and given.has_at(write_jump.calls.size, labeled)
+  }
+
+  claim if succeeds {
+    write_jump.calls.size == (labeler?.jumps.size else 0) and write_jump never failed
+  }
+
   for station in stations { add(joined(timeline_lines(station))) }
   add(joined(contradiction_lines(stations)))
 
@@ -18,8 +27,12 @@ pub fn write(stations: [Station], labeler: Labeler?, add: fn([u8]) fails io.Erro
   offsets = Map.of(stations, station => (station.code, station.offset))
   add("\nJumps: {given.jumps.size}\n")
   for jump in given.jumps {
-    add(joined(jump_lines(given.label(jump), offsets.get(jump.station))))
+    write_jump(given.label(jump), offsets.get(jump.station), add)
   }
+}
+
+fn write_jump(labeled: LabeledJump, offset: time.Offset?, add: fn([u8]) fails io.Error) {
+  add(joined(jump_lines(labeled, offset)))
 }
 
 // A line break or an escape in a log mustn't be able to forge a line of the report.
