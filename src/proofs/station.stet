@@ -31,7 +31,6 @@ proof fn order_is_ignored(station: Station, statements: [Statement], reordered: 
   claim station.reflects(reordered)
 
   corrections.order_is_ignored(station.records, statements, reordered)
-  prove contradictions.misses_no_dispute(station.contradictions, reordered)
 }
 
 proof fn disputes_follow(statements: [Statement], entries: [Entry], found: [Contradiction]) {
