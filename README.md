@@ -38,10 +38,10 @@ The correction that was issued last replaces the entry and its earlier correctio
 height is a new entry.
 
 There's one limit. If the original has a removal, a correction that restates the entry without one only
-replaces it if it was issued after that removal, however the dates are read. Otherwise the log can't say
-which is right, so both stand, as versions that disagree. A new correction settles it: one that gives a
-removal, withdraws the entry, or is issued after the removal. A correction that has itself been replaced
-counts for nothing here.
+replaces it if it was issued after that removal, however the dates are read. If none of the latest
+corrections replaces the original, the log can't say which is right. So it stands beside them, and they're
+shown as versions that disagree. A new correction settles it: one that gives a removal, withdraws the
+entry, or is issued after the removal.
 
 **The jump list** is CSV with the columns `station` and `time`, and optionally `east_mm`, `north_mm`
 and `up_mm`. None of those five may be repeated, even in another case or with spaces around it. Other
@@ -76,7 +76,7 @@ different positions. Each jump gets the first label that fits:
 | `incomplete_log` | No change is recorded, but the log is missing, or has a gap or a conflict then. |
 
 A label takes every jump into account, and comes with all the nearby changes and neighbors' jumps. But
-those at an unknown distance are cut short. They're taken by earliest start, with ties as given. The text
+jumps at an unknown distance are cut short. They're taken by earliest start, with ties as given. The text
 names the first ten different stations, and ends with ` and N more` if there are other stations. In the
 JSON, `unplaced_jumps` holds the first ten jumps, and `unplaced_jump_count` counts them all.
 
