@@ -1,15 +1,15 @@
 # Notes
 
 ## Open questions about the spec
-- **Should a removal that's written in a correction be protected too?** Say that a correction issued in
-  2004 has a removal in 2012, and one issued in 2005 has none. Corrections replace one another by their
-  dates alone, as the owner asked, so that removal goes with no warning, unless the original has it too.
-  Rule 7 could be read to cover it. The alternative is a conflict, as for an original.
+- **Should a correction follow its equipment when a new edition changes the ids?** Corrections apply by
+  id, as the owner asked. If the standing editions no longer have that id, the correction is listed as
+  having no original. If they give it to another piece of the same kind, the correction replaces that
+  piece, with no warning beyond any gap or overlap that results.
 
 ## Rules that must always hold
 1. A station's periods never overlap, and no time between them goes missing.
 2. A gap in the records is shown as a gap. It's never filled with the equipment before or after it.
-3. Records that conflict are all shown. The program never picks one.
+3. Records that conflict are all shown. The program never picks one. A replaced edition has no records.
 4. A change recorded only by date may have happened at any time in that day.
 5. A jump shared with a neighboring station is never dismissed as maintenance.
 6. A later correction replaces what it corrects, except as rule 7 says, whatever order the files come in.
@@ -17,11 +17,16 @@
    before it, whatever order the files come in.
 8. Shortening the evidence changes no label, and the report says how much was left out.
 9. Every jump in the lists is in the report, once for each time it's listed, in the order given.
+10. Every installation and removal in a replaced edition is either matched in a standing edition or listed
+    as dropped.
+11. An edition is never replaced by one that may have been prepared before something it records.
+12. A station gets the same timeline and labels from its standing editions as from the same entries in our
+    own XML, whatever order the files come in.
 
 ## Other rules
-- Logs are in the program's own XML (README.md), and not in GeodesyML.
 - A date is a day at the offset that its log states. In the jump list it's a day in UTC, unless it
   gives its own offset.
+- A time without seconds is the instant at which its minute starts.
 - "Nearby" is 24 hours, and a neighbor is within 50 km, unless the options say otherwise.
 - Any jump at a neighbor counts as shared, whatever its size or direction, and even if both stations
   were serviced.
@@ -31,8 +36,9 @@
   `xsi:` attributes are ignored.
 - Station codes ignore ASCII case. Entry ids don't. Spaces around a code, a time or a column's name
   are ignored, even full-width ones.
-- A later log doesn't replace an earlier one. Only a correction does, so an entry that's the same in
-  both counts once, and one that differs is a contradiction.
+- Only an edition can be replaced by a later log. Among the logs that stand, an entry that's the same in
+  two counts once, and one that differs is a contradiction.
+- Corrections replace one another by their dates alone, even if only the earlier one gives a removal.
 - Corrections that may have been issued at the same time, such as on one day, both stand.
 - A disputed entry, or a correction with no original, is a `conflict` for as long as it may be installed.
 - An entry that isn't removed after it's installed is in no period. It's listed as a contradiction,
@@ -52,3 +58,17 @@
 - A station is at an unknown distance if either has no log or no position, or if their logs give
   positions both inside and outside the radius. Distances are on a sphere.
 - If `--within` or `--radius-km` is repeated, the last one counts.
+
+### GeodesyML
+- Attributes' prefixes are ignored too, so an entry with both `id` and `gml:id` has a repeat. An empty
+  element can also be a repeat. Entries that share an id aren't refused, and count as in our own logs.
+- Midnight is judged as it's written. `T00:00:00.0000001`, a leap second and `T09:00+09:00` are instants,
+  and `T24:00` is refused.
+- Elements inside a value are ignored, but a time or a `pos` that holds only elements is refused.
+- The monument's date is refused if it's bad, even with no model. So is a height in `pos` that isn't a
+  number. A longitude is from -180 to 180.
+- A `dateDeleted` needn't be a valid time. Nothing in a deleted entry is checked, and its dates don't keep
+  an edition from being replaced.
+- A `gnssAntenna` or `gnssReceiver` gives an entry for each `GnssAntenna` or `GnssReceiver` in it, and so
+  may give none.
+- A replaced edition that's named twice is listed once. A copy under another name is listed too.
