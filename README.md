@@ -49,8 +49,8 @@ columns are ignored, and may share a name. Give the logs of all its stations, si
 they are.
 
 **A time** is a date (`2011-03-11`), which means any time in that day, or an instant
-(`2011-03-11T14:46:18`). Either may end in `Z` or an offset. Otherwise it's at the log's `utcOffset`,
-or in UTC in the jump list.
+(`2011-03-11T14:46:18`, or `2011-03-11T14:46`). Either may end in `Z` or an offset. Otherwise it's at the
+log's `utcOffset`, or in UTC in the jump list.
 
 ## What comes out
 A period includes its start and not its end. In each, the antenna, the receiver and the mount are:

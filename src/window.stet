@@ -52,7 +52,8 @@ pub fn parse_offset(text: Str) -> time.Offset? {
   offset
 }
 
-// Reads a date or an RFC 3339 time. Either may end in an offset, and is otherwise at `local`.
+// Reads a date, or an RFC 3339 time whose seconds may be left out. Either may end in an offset, and
+// is otherwise at `local`.
 pub fn Window.parse(text: Str, local: time.Offset) -> Window? {
   // A date with no time is always read as a whole day, and never as its midnight.
   spec start = text.first_bytes(10)
@@ -69,8 +70,15 @@ pub fn Window.parse(text: Str, local: time.Offset) -> Window? {
   rest = text[date_text.size..]
   if rest.is_empty() { return Window.day(date, local) }
   if parse_offset(rest) is some(offset) { return Window.day(date, offset) }
-  if time.parse(text) is some(moment) { return Window.at(moment) }
-  Window.at((try time.parse("{text}Z")) - local * 1m)
+  full = with_seconds(text)
+  if time.parse(full) is some(moment) { return Window.at(moment) }
+  Window.at((try time.parse("{full}Z")) - local * 1m)
+}
+
+fn with_seconds(text: Str) -> Text {
+  to_minute = text.first_bytes("2011-03-11T14:46".size)
+  rest = text[to_minute.size..]
+  if rest.is_empty() or rest[0] is 'Z' | 'z' | '+' | '-' { "{to_minute}:00{rest}" } else { text }
 }
 
 // Says why `Window.parse` refused a text.

@@ -17,12 +17,26 @@ test "a time is local unless it gives an offset" {
   expect moment_text(in_japan(text).end(), japan) == "2011-03-11T14:46:18+09:00"
 }
 
+test "seconds may be left out, and that's still an instant" {
+  text =
+    each("2011-03-11T14:46", "2011-03-11T05:46Z", "2011-03-11t05:46z", "2011-03-11T00:46-05:00")
+  expect in_japan(text) == Window.at(utc("2011-03-11T05:46:00Z"))
+  expect in_japan("2011-03-11T00:00") == Window.at(utc("2011-03-10T15:00:00Z"))
+}
+
 test "what isn't a date or a time is refused" {
   text = each(
     "",
     "2011",
     "2011-02-29",
     "2011-03-11T",
+    "2011-03-11T14",
+    "2011-03-11T14+09",
+    "2011-03-11T14+09:00",
+    "2011-03-11T14:4Z",
+    "2011-03-11T14:46:",
+    "2011-03-11T14:46.5",
+    "2011-03-11T14:60",
     "2011-03-11.5Z",
     "2011-03-11+24:00",
     "平成23年3月",
@@ -79,7 +93,9 @@ test "a date and a time on it agree, at any offset, whether it's written or loca
   expect Window.parse(date, offset) == whole_day
   expect Window.parse(date + written, unused) == whole_day
 
-  instant = "{date}T{clock_text(minute)}:00"
-  expect Window.parse(instant, offset) == Window.at(midnight + minute * 1m)
-  expect Window.parse(instant + written, unused) == Window.at(midnight + minute * 1m)
+  for seconds in [":00", ""] {
+    instant = "{date}T{clock_text(minute)}{seconds}"
+    expect Window.parse(instant, offset) == Window.at(midnight + minute * 1m)
+    expect Window.parse(instant + written, unused) == Window.at(midnight + minute * 1m)
+  }
 }
