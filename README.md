@@ -24,8 +24,11 @@ with 3 if the output couldn't be written, and with 141 if its pipe was closed. 1
 78,000 jumps take about six seconds and 220 MB.
 
 ## What goes in
-**A log** is UTF-8 XML, as in [examples/hill.xml](examples/hill.xml). A station may have several logs,
-which are combined. Anything that isn't listed here is refused, with its file and line.
+**A log** is UTF-8 XML, in our own form or in GeodesyML. A station may have several logs, in either form,
+which are combined.
+
+**Our own XML** is as in [examples/hill.xml](examples/hill.xml). Anything that isn't listed here is
+refused, with its file and line.
 
 | Element | Attributes | Holds |
 |-|-|-|
@@ -42,6 +45,25 @@ replaces it if it was issued after that removal, however the dates are read. If 
 corrections replaces the original, the log can't say which is right. So it stands beside them, and they're
 shown as versions that disagree. A new correction settles it: one that gives a removal, withdraws the
 entry, or is issued after the removal.
+
+**GeodesyML** is as in [examples/published/hill.xml](examples/published/hill.xml). Its root is `GeodesyML`,
+and holds exactly one `siteLog`. Prefixes are ignored, and so is anything that isn't listed here.
+
+| Under `siteLog` | What's read |
+|-|-|
+| `formInformation/FormInformation` | `datePrepared` |
+| `siteIdentification/SiteIdentification` | The station, `fourCharacterID`. A mount with the id `monument`: model `monumentDescription`, height `heightOfTheMonument`, `dateInstalled`. Without that model or date, there's no mount. |
+| `siteLocation/SiteLocation/approximatePositionITRF/geodeticPosition/Point` | `pos`, if present: latitude, longitude and an optional, unused height |
+| Each `gnssAntenna/GnssAntenna` and `gnssReceiver/GnssReceiver` | The attribute `gml:id`, model `igsModelCode`, serial `manufacturerSerialNumber`, radome `antennaRadomeType` or firmware `firmwareVersion`, `dateInstalled`, `dateRemoved` |
+
+An empty element takes its `codeListValue` attribute, or else counts as missing. An entry is skipped if its
+`gnssAntenna` or `gnssReceiver` has a `dateDeleted`. These are refused, with the file and line: no station
+or `datePrepared`; an antenna or receiver with no id, model or installation; a bad time or position; a
+repeat of something that's read once; and nesting over 100 deep.
+
+Its offset is UTC. Publishers write an unknown time as midnight, so in GeodesyML alone, a time written as
+exactly midnight means that whole day, at its own offset. That's a limit: **a change that really was at
+midnight is also taken as possible all through its day.** A correction in our own XML can give the instant.
 
 **The jump list** is CSV with the columns `station` and `time`, and optionally `east_mm`, `north_mm`
 and `up_mm`. None of those five may be repeated, even in another case or with spaces around it. Other
@@ -140,3 +162,4 @@ don't say that it always does.
 
 A script also runs a network of 1,300 stations, and looks for each of its jumps in both reports. Another
 checks that a report is printed as it's worked out. The tests use made-up logs, and no real ones.
+**Only made-up GeodesyML was tried,** and none from a publisher.

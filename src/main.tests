@@ -3,6 +3,7 @@ import json
 import time
 import server/scenarios { CommandResult, run_command, start_command, write_file }
 import ./model
+import ./published { antenna, edition, receiver }
 import ./samples { on }
 import ./window { Window }
 import ./world { Edits, When, World }
@@ -10,6 +11,7 @@ import ./world { Edits, When, World }
 const hill: [u8] = embed "../examples/hill.xml"
 const lake: [u8] = embed "../examples/lake.xml"
 const jumps: [u8] = embed "../examples/jumps.csv"
+const published_hill: [u8] = embed "../examples/published/hill.xml"
 
 fn with_tool(scene: fn()) {
   scenarios.run(main, autostart: false, () => {
@@ -399,6 +401,80 @@ test "a reader that goes away ends the tool with 141" with scenarios {
     process = start_command("hill.xml")
     process.close_output()
     expect process.wait_for_exit(1m) == 141
+  })
+}
+
+// HILL's neighbor in the tests of GeodesyML.
+const quiet_lake = """
+  <stationLog station="LAKE" utcOffset="+09:00">
+  <position latitude="36.05" longitude="140.33"/>
+  <antennas>
+  <antenna id="a1"><model>TRM29659.00</model><installed>2000-01-05T12:00:00</installed></antenna>
+  </antennas>
+  <receivers>
+  <receiver id="r1"><model>TRIMBLE 5700</model><installed>2000-01-05T12:00:00</installed></receiver>
+  </receivers>
+  <mounts>
+  <mount id="m1"><model>steel pillar</model><installed>2000-01-05T12:00:00</installed></mount>
+  </mounts>
+  <corrections>
+  </corrections></stationLog>
+  """
+
+const quiet_lake_timeline = """
+  Timeline of LAKE
+    2000-01-05T12:00:00+09:00 onward
+      antenna   known      TRM29659.00 [a1]
+      receiver  known      TRIMBLE 5700 [r1]
+      mount     known      steel pillar [m1]
+  """
+
+test "a log in GeodesyML is read as it's published, beside one of our own" with scenarios {
+  with_tool(() => {
+    write_file("hill.xml", published_hill)
+    write_file("lake.xml", quiet_lake)
+    write_file("jumps.csv", "station,time\nHILL,2003-06-12T18:30Z\nHILL,2007-10-02\n")
+    expect run_command("hill.xml lake.xml --jumps jumps.csv --within 0h").stdout == """
+      Timeline of HILL
+        2001-04-02T10:00:00Z to 2003-06-12T00:00:00Z
+          antenna   known      TRM23903.00, serial 0220 [a1]
+          receiver  known      TRIMBLE 5700, firmware 1.24 [r1]
+          mount     known      PILLAR, height 5.0 [monument]
+        2003-06-12T00:00:00Z to 2003-06-13T00:00:00Z
+          antenna   uncertain  TRM23903.00, serial 0220 [a1]
+          antenna   uncertain  TRM29659.00, radome GSI [a2]
+          receiver  known      TRIMBLE 5700, firmware 1.24 [r1]
+          mount     known      PILLAR, height 5.0 [monument]
+        2003-06-13T00:00:00Z onward
+          antenna   known      TRM29659.00, radome GSI [a2]
+          receiver  known      TRIMBLE 5700, firmware 1.24 [r1]
+          mount     known      PILLAR, height 5.0 [monument]
+
+      {quiet_lake_timeline}
+
+      Contradictions: 0
+
+      Jumps: 2
+        HILL 2003-06-12T18:30Z: maintenance
+          antenna removed 2003-06-12Z: TRM23903.00, serial 0220 [a1]
+          antenna installed 2003-06-12Z: TRM29659.00, radome GSI [a2]
+          neighbors stayed still: LAKE
+        HILL 2007-10-02: unexplained
+          neighbors stayed still: LAKE
+
+      """
+  })
+}
+
+test "a bad time stops the run, even in an edition that would be replaced" with scenarios {
+  with_tool(() => {
+    trimble = receiver("r1", "TRIMBLE 5700")
+    write_file("new.xml", edition("2004-01-15", [trimble, antenna("a1", "TRM23903.00")]))
+    write_file("old.xml", edition("2001-05-01", [
+      trimble,
+      antenna("a1", "TRM23903.00", removed: "2001-04-31"),
+    ]))
+    expect run_command("new.xml old.xml") == refused("old.xml:7: {window.not_a_time("2001-04-31")}")
   })
 }
 

@@ -1,13 +1,14 @@
-// Reads one XML station log. README.md describes the format.
+// Reads one station log, in our own XML or in GeodesyML. README.md describes both.
 //
-// Whatever isn't understood is refused. If a misspelled <removed> were skipped, its antenna would
-// seem to be installed forever.
+// In our own, whatever isn't understood is refused. If a misspelled <removed> were skipped, its
+// antenna would seem to be installed forever.
 import time
 import unicode
 import ./equipment { EntryKey, Equipment, Installation, Kind, Source, Statement }
+import ./geodesy_ml
 import ./position { Latitude, Longitude, Position }
 import ./window { Window }
-import ./xml { Element, Malformed, Xml }
+import ./xml { Element, Xml, malformed, only_child }
 
 // The deepest path is stationLog/corrections/correction/antenna/model.
 const max_depth = 5
@@ -16,6 +17,7 @@ pub data StationLog {
   station: Text,
   source: Source,
   offset: time.Offset,
+  prepared: Window? = none,  // none unless it's an edition, which is a log in GeodesyML
   position: Position? = none,
   statements: List<Statement> = [],
 }
@@ -25,9 +27,11 @@ pub fn station_code(text: Str) -> Text { unicode.trim(text).upper_ascii() }
 
 // `file` is the name by which reports refer to this log.
 pub fn parse(file: Str, document: [u8]) -> StationLog {
+  if Xml.root_name(document) == "GeodesyML" { return geodesy_ml.parse(file, document) }
+
   root = Xml.parse(document, max_depth)
   if root.name != "stationLog" {
-    fail malformed(root, "expected <stationLog>, not <{root.name}>")
+    fail malformed(root, "expected <stationLog> or <GeodesyML>, not <{root.name}>")
   }
 
   allow_only(
@@ -138,15 +142,6 @@ fn field(parent: Element, name: Str) -> Text? {
   if child.text.is_empty() { none } else { child.text }
 }
 
-fn only_child(parent: Element, name: Str) -> read Element? {
-  at = try parent.children.find_where(child => child.name == name)
-  if parent.children[at + 1..].first_where(child => child.name == name) is some(second) {
-    fail malformed(second, "<{parent.name}> has more than one <{name}>")
-  }
-
-  parent.children[at]
-}
-
 fn required_attribute(element: Element, name: Str) -> Str {
   if element.attribute(name) is some(value) and not value.is_empty() { return value }
   fail malformed(element, "<{element.name}> needs the attribute {name}")
@@ -161,8 +156,4 @@ fn allow_only(element: Element, children: [Str], attributes: [Str] = []) {
   if element.attributes.first_where(each => not attributes.has(each.name)) is some(attribute) {
     fail malformed(element, "<{element.name}> can't have the attribute {attribute.name}")
   }
-}
-
-fn malformed(element: Element, take message: Text) -> Malformed {
-  Malformed { line: element.line, message }
 }

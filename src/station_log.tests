@@ -1,4 +1,5 @@
 import ./samples { on }
+import ./xml { Malformed }
 
 const sample = """
   <stationLog station="tskb" utcOffset="+09:00">
@@ -52,7 +53,7 @@ fn refusal(part: Str, replacement: Str) -> Text {
 }
 
 test refusal {
-  "stationLog", "siteLog"                        => "1: expected <stationLog>, not <siteLog>"
+  "stationLog", "siteLog"                        => "1: expected <stationLog> or <GeodesyML>, not <siteLog>"
   "tskb", " "                                    => "1: <stationLog> needs the attribute station"
   ` utcOffset="+09:00"`, ""                      => "1: <stationLog> needs the attribute utcOffset"
   "+09:00", "JST"                                => "1: utcOffset must be Z, or an offset such as +09:00"
@@ -67,6 +68,7 @@ test refusal {
   "<mount ", `<mount removed="2002-01-01" `      => "4: <mount> can't have the attribute removed"
   "pillar", ""                                   => "4: <mount> needs <model>"
   "2001-04-01T10:00:00", ""                      => "4: <mount> needs <installed>"
+  "<removed/>", "<note><a><b/></a></note>"       => "4: <b> is nested too deeply"
   "mounts", "antennas"                           => "4: <mount> doesn't belong in <antennas>"
   "<withdrawn/>", "<withdrawn>false</withdrawn>" => "13: <withdrawn> can't hold text"
   "<withdrawn/>", "<withdrawn/><model>A</model>" => "13: <model> doesn't belong in <receiver>"

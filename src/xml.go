@@ -14,14 +14,31 @@ import (
 )
 
 func Parse(document []byte, maxDepth Int) (Element, error) {
-	decoder := xml.NewDecoder(bytes.NewReader(bytes.TrimPrefix(document, []byte("\ufeff"))))
-	decoder.CharsetReader = func(string, io.Reader) (io.Reader, error) { return nil, errNotUTF8 }
-
+	decoder := newDecoder(document)
 	root, err := readRoot(decoder, maxDepth)
 	if err != nil {
 		return Element{}, Malformed{Line: line(decoder), Message: describe(err)}
 	}
 	return root, nil
+}
+
+func RootName(document []byte) *string {
+	decoder := newDecoder(document)
+	for {
+		token, err := decoder.Token()
+		if err != nil {
+			return nil
+		}
+		if start, isStart := token.(xml.StartElement); isStart {
+			return &start.Name.Local
+		}
+	}
+}
+
+func newDecoder(document []byte) *xml.Decoder {
+	decoder := xml.NewDecoder(bytes.NewReader(bytes.TrimPrefix(document, []byte("\ufeff"))))
+	decoder.CharsetReader = func(string, io.Reader) (io.Reader, error) { return nil, errNotUTF8 }
+	return decoder
 }
 
 var errNotUTF8 = errors.New("only UTF-8 is read, so convert the file and its declaration")

@@ -17,6 +17,9 @@ pub data Malformed { line: Int, message: Text }
 pub port Xml {
   // Returns the root of a UTF-8 document. The root is at depth 1.
   parse(document: [u8], max_depth: Int) readonly -> Element fails Malformed
+
+  // Reads only as far as the root's name. It's none if `parse` would fail before that.
+  root_name(document: [u8]) readonly -> Text?
 }
 
 pub fn Element.attribute(self, name: Str) -> Str? {
@@ -25,4 +28,18 @@ pub fn Element.attribute(self, name: Str) -> Str? {
   }
 
   none
+}
+
+// Returns the child of that name, and refuses a second.
+pub fn only_child(parent: Element, name: Str) -> read Element? {
+  at = try parent.children.find_where(child => child.name == name)
+  if parent.children[at + 1..].first_where(child => child.name == name) is some(second) {
+    fail malformed(second, "<{parent.name}> has more than one <{name}>")
+  }
+
+  parent.children[at]
+}
+
+pub fn malformed(element: Element, take message: Text) -> Malformed {
+  Malformed { line: element.line, message }
 }

@@ -18,6 +18,12 @@ test "a document is read as a tree, with or without a byte-order mark" {
   expect root.attribute("id") == "7" and root.attribute("name") is none
 }
 
+test "the root's name is found without reading the rest" {
+  expect Xml.root_name(each("", "\u{feff}") + sample) == "log"
+  expect Xml.root_name("<g:a><b></c>") == "a"
+  expect Xml.root_name(each("", "text", "<!-- <a/> -->", "<a")) is none
+}
+
 fn refusal(document: Str) -> Text {
   _ = Xml.parse(document, 2) catch e { return "{e.line}: {e.message}" }
   "accepted"
@@ -42,10 +48,11 @@ test refusal {
 test "a damaged document is read or refused, and never crashes Go" (position: u16, byte: u8) {
   var document = copy sample.bytes
   document[Int(position) % document.size] = byte
+  name = Xml.root_name(document)
   root = Xml.parse(document, 2) catch e {
     expect e.line >= 1
     return
   }
 
-  expect root.line >= 1
+  expect root.line >= 1 and name == root.name
 }

@@ -1,0 +1,152 @@
+// Reads one edition of a station's log, as it's published in GeodesyML.
+//
+// Most of such a log isn't about equipment, so whatever README.md doesn't list is ignored.
+import ./equipment { EntryKey, Equipment, Installation, Kind, Source, Statement }
+import ./position { Latitude, Longitude, Position }
+import ./station_log { StationLog, station_code }
+import ./window { Window }
+import ./xml { Element, Xml, malformed, only_child }
+
+const max_depth = 100
+
+// Where each kind of entry is in a siteLog, and which of its elements has the detail.
+table Section | kind: Kind | outer: Str     | inner: Str     | detail: Str {
+  antenna     | :antenna   | "gnssAntenna"  | "GnssAntenna"  | "antennaRadomeType"
+  receiver    | :receiver  | "gnssReceiver" | "GnssReceiver" | "firmwareVersion"
+}
+
+// The log's statements are in the order of the file.
+pub fn parse(file: Str, document: [u8]) -> StationLog {
+  root = Xml.parse(document, max_depth)
+  site_log = required_child(root, "siteLog")
+  form = required_child(required_child(site_log, "formInformation"), "FormInformation")
+  site = required_child(required_child(site_log, "siteIdentification"), "SiteIdentification")
+
+  var log = StationLog {
+    station: station_code(field(site, "fourCharacterID") else fail lacks(site, "fourCharacterID")),
+    source: Source { file, line: root.line },
+    offset: 0,
+    prepared: date_field(form, "datePrepared") else fail lacks(form, "datePrepared"),
+    position: read_position(site_log),
+  }
+
+  for child in site_log.children {
+    if child.name == "siteIdentification" and monument(file, site) is some(mount) {
+      log.statements.push(mount)
+    }
+
+    section = Section.all.first_where(each => each.outer == child.name) else continue
+    if filled_child(child, "dateDeleted") is not none { continue }
+    for entry in child.children {
+      if entry.name == section.inner { log.statements.push(read_entry(file, entry, section)) }
+    }
+  }
+
+  log
+}
+
+fn read_position(site_log: Element) -> Position? {
+  location = try only_child(try only_child(site_log, "siteLocation"), "SiteLocation")
+  approximate = try only_child(location, "approximatePositionITRF")
+  point = try only_child(try only_child(approximate, "geodeticPosition"), "Point")
+  pos = try filled_child(point, "pos")
+  position_in(value_of(pos)) else fail malformed(
+    pos,
+    "<pos> must be a latitude from -90 to 90, a longitude from -180 to 180 and an optional height",
+  )
+}
+
+fn position_in(text: Str) -> Position? {
+  numbers = text.words().map(word => word.to_float())
+  if numbers is not ([_, _] | [_, _, some(_)]) { return none }
+  Position {
+    latitude: try Latitude.of(try numbers[0]),
+    longitude: try Longitude.of(try numbers[1]),
+  }
+}
+
+fn monument(file: Str, site: Element) -> Statement? {
+  // All three are read first, so that a fault in one is refused even if there's no mount.
+  model = field(site, "monumentDescription")
+  height = field(site, "heightOfTheMonument")
+  installed = date_field(site, "dateInstalled")
+  Statement {
+    key: EntryKey { kind: :mount, id: "monument" },
+    source: Source { file, line: site.line },
+    issued: none,
+    installation: Installation {
+      equipment: Equipment { model: try model, detail: height },
+      installed: try installed,
+    },
+  }
+}
+
+fn read_entry(file: Str, entry: Element, section: Section) -> Statement {
+  id = attribute(entry, "id")
+    else fail malformed(entry, "<{entry.name}> needs the attribute gml:id")
+  Statement {
+    key: EntryKey { kind: section.kind, id },
+    source: Source { file, line: entry.line },
+    issued: none,
+    installation: Installation {
+      equipment: Equipment {
+        model: field(entry, "igsModelCode") else fail lacks(entry, "igsModelCode"),
+        serial: field(entry, "manufacturerSerialNumber"),
+        detail: field(entry, section.detail),
+      },
+      installed: date_field(entry, "dateInstalled") else fail lacks(entry, "dateInstalled"),
+      removed: date_field(entry, "dateRemoved"),
+    },
+  }
+}
+
+// One that holds only elements is refused. Were it taken as missing, a removal could be lost.
+fn date_field(parent: Element, name: Str) -> Window? {
+  child = try filled_child(parent, name)
+  text = value_of(child)
+  window_in(text) else fail malformed(child, window.not_a_time(text))
+}
+
+const offset_signs = ascii_set("Zz+-")
+
+// Publishers write an unknown time as midnight, so that stands for its whole day.
+fn window_in(text: Str) -> Window? {
+  written = try Window.parse(text, 0)
+
+  // This goes by the digits, since a leap second or a tiny fraction is also parsed as midnight.
+  after_date = text["2011-03-11".size..]
+  clock = after_date[..(after_date.find_in(offset_signs) else after_date.size)]
+  if clock.bytes.any(byte => byte is '1'..='9') { return written }
+  Window { first: written.first, last: written.first + 24h - 1us }
+}
+
+fn field(parent: Element, name: Str) -> Text? {
+  value = value_of(try only_child(parent, name))
+  if value.is_empty() { none } else { value }
+}
+
+// Returns a child, or none if it's missing or has nothing in it.
+fn filled_child(parent: Element, name: Str) -> read Element? {
+  child = try only_child(parent, name)
+  if value_of(child).is_empty() and child.children.is_empty() { none } else { child }
+}
+
+fn value_of(element: Element) -> Text {
+  if element.text.is_empty() { attribute(element, "codeListValue") else "" } else { element.text }
+}
+
+// Returns the attribute of that name, whatever its prefix, or none if it's missing or empty.
+fn attribute(element: Element, name: Str) -> Text? {
+  found = element.attributes.filter(each => each.name == name or each.name.ends_with(":{name}"))
+  if found.size > 1 { fail malformed(element, "the attribute {name} is repeated") }
+  value = (try found.first()).value
+  if value.is_empty() { none } else { value }
+}
+
+fn required_child(parent: Element, name: Str) -> read Element {
+  only_child(parent, name) else fail lacks(parent, name)
+}
+
+fn lacks(parent: Element, name: Str) -> xml.Malformed {
+  malformed(parent, "<{parent.name}> needs <{name}>")
+}
