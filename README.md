@@ -65,6 +65,13 @@ Its offset is UTC. Publishers write an unknown time as midnight, so in GeodesyML
 exactly midnight means that whole day, at its own offset. That's a limit: **a change that really was at
 midnight is also taken as possible all through its day.** A correction in our own XML can give the instant.
 
+**Editions.** Each GeodesyML log is an edition. One replaces another of its station exactly when, however
+the dates are read, it was prepared after the other was, and after every installation and removal that the
+other records. So two that were prepared on one date both stand, and so does one with a date that's
+mistyped as far in the future. An edition is replaced whole, with its position. Those left standing combine
+with each other and with our own logs, which never replace an edition or are replaced by one. Their entries
+are originals, so corrections apply to them by id, with the limit above.
+
 **The jump list** is CSV with the columns `station` and `time`, and optionally `east_mm`, `north_mm`
 and `up_mm`. None of those five may be repeated, even in another case or with spaces around it. Other
 columns are ignored, and may share a name. Give the logs of all its stations, since those say where

@@ -2,11 +2,9 @@
 part proofs/changes
 
 import ./contradictions
-import ./equipment { Kind, Record }
+import ./equipment { Action, Kind, Record }
 import ./station { Station }
 import ./window { Window }
-
-pub type Action = installed | removed
 
 // A change is doubtful if its record is part of a contradiction.
 pub data Change { record: Record, action: Action, window: Window, is_doubtful: Bool }
@@ -22,17 +20,10 @@ pub spec fn has_sound_change(records: [Record], window: Window, tolerance: Durat
   }
 }
 
-spec fn time_of(action: Action, record: Record) -> Window? {
-  match action {
-    :installed => record.installation.installed
-    :removed => record.installation.removed
-  }
-}
-
 // The change is one of its record's two, is near `window`, and is rightly marked as doubtful or
 // not.
 pub spec fn Change.counts(self, records: [Record], window: Window, tolerance: Duration) -> Bool {
-  time_of(@action, @record) == @window
+  @record.installation.time_of(@action) == @window
     and @window.is_near(window, tolerance)
     and @is_doubtful == contradictions.involve(@record, records)
 }

@@ -13,6 +13,20 @@ pub data Equipment { model: Text, serial: Text? = none, detail: Text? = none }
 // One piece of equipment's stay at a station. It's still there if `removed` is none.
 pub data Installation { equipment: Equipment, installed: Window, removed: Window? = none }
 
+pub type Action = installed | removed
+
+pub spec fn Installation.time_of(self, action: Action) -> Window? {
+  match action {
+    :installed => @installed
+    :removed => @removed
+  }
+}
+
+// Returns whether its installation, and its removal if it has one, surely came before `time`.
+pub fn Installation.is_all_before(self, time: Window) -> Bool {
+  @installed.is_before(time) and (@removed?.is_before(time) else true)
+}
+
 pub fn Installation.may_be_there(self, moment: Moment) -> Bool {
   // Equipment may be there whenever some reading of its dates says that it was.
   claim every put_in: Moment, taken_out: Moment {

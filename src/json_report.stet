@@ -2,8 +2,8 @@
 import io
 import json { Json }
 import time
-import ./changes { Action, Change }
-import ./equipment { Kind, Record }
+import ./changes { Change }
+import ./equipment { Action, Kind, Record }
 import ./jump_list { Jump }
 import ./labels { Label, LabeledJump, Labeler }
 import ./station { Station }

@@ -478,6 +478,42 @@ test "a bad time stops the run, even in an edition that would be replaced" with 
   })
 }
 
+test "an edition stands if it records a removal after the next one was prepared" with scenarios {
+  with_tool(() => {
+    trimble = receiver("r1", "TRIMBLE 5700")
+    removed = antenna("a1", "TRM23903.00", removed: "2012-05-01T03:00:00Z")
+    write_file("stale.xml", edition("2004-01-15", [trimble, removed]))
+    write_file("later.xml", edition("2005-03-01", [trimble, antenna("a1", "TRM23903.00")]))
+    write_file("lake.xml", quiet_lake)
+    write_file("jumps.csv", "station,time\nHILL,2012-05-01\n")
+    expect run_command("stale.xml later.xml lake.xml --jumps jumps.csv").stdout == """
+      Timeline of HILL
+        2001-04-02T10:00:00Z to 2012-05-01T03:00:00Z
+          antenna   conflict   TRM23903.00 [a1]
+          antenna   conflict   TRM23903.00 [a1]
+          receiver  known      TRIMBLE 5700 [r1]
+          mount     known      PILLAR, height 5.0 [monument]
+        2012-05-01T03:00:00Z onward
+          antenna   conflict   TRM23903.00 [a1]
+          receiver  known      TRIMBLE 5700 [r1]
+          mount     known      PILLAR, height 5.0 [monument]
+
+      {quiet_lake_timeline}
+
+      Contradictions: 1
+        HILL: antenna a1 has versions that disagree, and none is the latest
+          later.xml:7: TRM23903.00, installed 2001-04-02T10:00:00Z, not removed
+          stale.xml:7: TRM23903.00, installed 2001-04-02T10:00:00Z, removed 2012-05-01T03:00:00Z
+
+      Jumps: 1
+        HILL 2012-05-01: possible_maintenance
+          antenna removed 2012-05-01T03:00:00Z, in a contradicted record: TRM23903.00 [a1]
+          neighbors stayed still: LAKE
+
+      """
+  })
+}
+
 type Hours = Int where 0 <= it <= 30
 
 table Reach | km: Int {

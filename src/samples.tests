@@ -37,6 +37,15 @@ pub fn log_of(station: Str, records: [Record], file: Str = "a.xml") -> StationLo
   StationLog { station, source, offset: 0, statements }
 }
 
+pub fn edition_of(
+  station: Str,
+  prepared: Str,
+  records: [Record],
+  file: Str = "a.xml",
+) -> StationLog {
+  StationLog { ..log_of(station, records, file), prepared: on(prepared) }
+}
+
 // A tenth of a degree of latitude is 11 km.
 pub fn placed(log: StationLog, latitude: Latitude, longitude: Longitude = 140.0) -> StationLog {
   StationLog { ..log, position: Position { latitude, longitude } }

@@ -4,6 +4,7 @@ part proofs/station
 import time
 import ./contradictions { Contradiction }
 import ./corrections { Entry }
+import ./editions
 import ./equipment { Kind, Record, Statement }
 import ./position { Position }
 import ./station_log { StationLog }
@@ -55,8 +56,13 @@ pub proof fn conflicts_are_listed(station: Station, period: Period, kind: Kind) 
   }
 }
 
+// The log is one of this station's, and isn't an edition that's been replaced.
+spec fn counts_for(code: Str, log: StationLog, logs: [StationLog]) -> Bool {
+  log.station == code and editions.stands(log, logs)
+}
+
 spec fn statements_about(code: Str, logs: [StationLog]) -> [Statement] {
-  logs.filter(log => log.station == code).flat_map(log => log.statements)
+  logs.filter(log => counts_for(code, log, logs)).flat_map(log => log.statements)
 }
 
 spec fn Station.reflects(self, statements: [Statement]) -> Bool {
@@ -65,14 +71,17 @@ spec fn Station.reflects(self, statements: [Statement]) -> Bool {
     and contradictions.invents_no_dispute(@contradictions, statements)
 }
 
-// The station has what stands in its own logs, and every position that they give, and no more.
+// The station has what stands in its own standing logs, of either form, and every position that
+// they give, and no more.
 spec fn Station.follows(self, logs: [StationLog]) -> Bool {
   @reflects(statements_about(@code, logs))
     and (every log in logs {
-      if log.station == @code and log.position is some(position) { @positions.has(position) }
+      if counts_for(@code, log, logs) and log.position is some(position) {
+        @positions.has(position)
+      }
     })
     and every position in @positions {
-      any log in logs { log.station == @code and log.position == position }
+      any log in logs { counts_for(@code, log, logs) and log.position == position }
     }
 }
 
@@ -97,7 +106,8 @@ pub fn from_logs(logs: [StationLog]) -> List<Station> {
   groups = in_order.group_by(log => log.station)
   prove every code, own in groups { are_logs_of(code, own, logs) }
   groups.map((code, own) => {
-    station = combine(code, own)
+    standing = own.filter(log => editions.stands(log, own))
+    station = combine(code, standing)
     proof other_stations_are_ignored(station, own, logs)
     station
   })
