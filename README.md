@@ -109,6 +109,17 @@ jumps at an unknown distance are cut short. They're taken by earliest start, wit
 names the first ten different stations, and ends with ` and N more` if there are other stations. In the
 JSON, `unplaced_jumps` holds the first ten jumps, and `unplaced_jump_count` counts them all.
 
+**Replaced editions,** if there are any, come after the contradictions, by station, earliest preparation and
+then file name. Under each are its *dropped* changes, in the order of the file. An installation or removal
+is dropped if no standing edition of the station has one of the same kind of equipment and action that may
+be at the same moment. Ids, models, our own logs and `--within` play no part in that. Dropped changes aren't
+contradictions, and alter no label. In the JSON, a station with a replaced edition gets
+`replaced_editions`.
+
+    Replaced editions: 1
+      HILL old.xml, prepared 2003-07-01Z
+        dropped: antenna removed 2003-06-21Z: TRM23903.00 [a1]
+
 ## What's proved, and what's tested
 Apart from dates, the proofs start from the logs and jumps once they're read. They stop at the findings,
 before those are put in words or JSON. They hold for every input on which the program finishes, and

@@ -1,3 +1,4 @@
+import ./equipment { Kind }
 import ./samples { edition_of, log_of, placed, record }
 import ./station
 
@@ -42,4 +43,38 @@ test "an edition is replaced whole, with its position, and our own log stays" {
 
   // Even if the edition that replaces it gives no position.
   expect station.from_logs([early, edition_of("HILL", "2003-01-01", [])])[0].positions.is_empty()
+}
+
+// Returns the actions that are dropped from an antenna's stay, once this entry is all that stands.
+fn dropped_by(kind: Kind, installed: Str, removed: Str?) -> Text {
+  stay = record(:antenna, "A", "2001-01-01", "2002-01-01T12:00")
+  logs = [
+    edition_of("HILL", "2003-01-01", [stay]),
+    edition_of("HILL", "2004-01-01", [record(kind, "B", installed, removed)]),
+    log_of("HILL", [stay]),
+  ]
+  [earlier] = replaced(logs) else panic("one edition is replaced")
+  earlier.dropped.map(each => "{each.action}").join(" ")
+}
+
+test dropped_by {
+  :antenna, "2001-01-01T23:59:59.999999", "2002-01-01" => ""
+  :antenna, "2001-01-02+09:00", "2002-01-01T12:00"     => ""
+  :antenna, "2001-01-02", "2002-01-01T12:00"           => "installed"
+  :antenna, "2001-01-01", "2002-01-01T12:00:00.000001" => "removed"
+  :antenna, "2001-01-01", none                         => "removed"
+  :antenna, "2002-01-01T12:00", "2001-01-01"           => "installed removed"
+  :receiver, "2001-01-01", "2002-01-01T12:00"          => "installed removed"
+}
+
+test "replaced editions are listed once, by earliest preparation and then file name" {
+  logs = [
+    edition_of("HILL", "2003-01-01T12:00", [], "a.xml"),
+    edition_of("HILL", "2003-01-01", [], "c.xml"),
+    edition_of("HILL", "2003-01-01T00:00", [], "d.xml"),
+    edition_of("HILL", "2003-01-01", [], "b.xml"),
+    edition_of("HILL", "2004-01-01", [], "e.xml"),
+    edition_of("HILL", "2003-01-01", [], "c.xml"),
+  ]
+  expect replaced(logs).map(each => each.file) == ["b.xml", "c.xml", "d.xml", "a.xml"]
 }

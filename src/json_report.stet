@@ -3,6 +3,7 @@ import io
 import json { Json }
 import time
 import ./changes { Change }
+import ./editions { ReplacedEdition }
 import ./equipment { Action, Kind, Record }
 import ./jump_list { Jump }
 import ./labels { Label, LabeledJump, Labeler }
@@ -10,7 +11,13 @@ import ./station { Station }
 import ./timeline { Period, Status }
 import ./wording
 
-data StationView { station: Text, periods: List<PeriodView>, contradictions: List<ProblemView> }
+data StationView {
+  station: Text,
+  periods: List<PeriodView>,
+  contradictions: List<ProblemView>,
+  replaced_editions: List<EditionView>?,  // left out if there are none
+}
+
 StationView is Json
 
 data PeriodView {
@@ -36,6 +43,17 @@ data RecordView {
 
 data ProblemView { problem: Text, evidence: List<EvidenceView> }
 data EvidenceView { source: Text, says: Text }
+
+data EditionView { file: Text, prepared: WindowView, dropped: List<DroppedView> }
+data WindowView { earliest: time.Timestamp, latest: time.Timestamp }
+
+data DroppedView {
+  kind: Kind,
+  action: Action,
+  earliest: time.Timestamp,
+  latest: time.Timestamp,
+  record: RecordView,
+}
 
 data LabeledView {
   jump: JumpView,
@@ -92,6 +110,7 @@ fn write_jump(labeled: LabeledJump, add: fn([u8]) fails io.Error) {
 }
 
 fn station_view(station: Station) -> StationView {
+  replaced = station.replaced_editions.map(edition_view)
   StationView {
     station: station.code,
     periods: station.periods.map(period_view),
@@ -99,6 +118,24 @@ fn station_view(station: Station) -> StationView {
       problem: wording.problem(contradiction),
       evidence: wording.evidence(contradiction, 0)
         .map(each => EvidenceView { source: "{each.source}", says: each.says }),
+    }),
+    replaced_editions: if replaced.is_empty() { none } else { replaced },
+  }
+}
+
+fn edition_view(edition: ReplacedEdition) -> EditionView {
+  EditionView {
+    file: edition.file,
+    prepared: WindowView {
+      earliest: time.Timestamp.of(edition.prepared.first),
+      latest: time.Timestamp.of(edition.prepared.last),
+    },
+    dropped: edition.dropped.map(event => DroppedView {
+      kind: event.record.key.kind,
+      action: event.action,
+      earliest: time.Timestamp.of(event.window.first),
+      latest: time.Timestamp.of(event.window.last),
+      record: record_view(event.record),
     }),
   }
 }

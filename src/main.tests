@@ -3,7 +3,7 @@ import json
 import time
 import server/scenarios { CommandResult, run_command, start_command, write_file }
 import ./model
-import ./published { antenna, edition, receiver }
+import ./published { antenna, edition, receiver, tag }
 import ./samples { on }
 import ./window { Window }
 import ./world { Edits, When, World }
@@ -511,6 +511,93 @@ test "an edition stands if it records a removal after the next one was prepared"
           neighbors stayed still: LAKE
 
       """
+  })
+}
+
+test "changes that only a replaced edition has are listed, and alter no label" with scenarios {
+  with_tool(() => {
+    trimble = receiver("r1", "TRIMBLE 5700")
+    receivers = [
+      receiver("r1", "TRIMBLE 5700", removed: "2003-06-20"),
+      receiver("r2", "TRIMBLE NETRS", "2003-06-20"),
+    ]
+    write_file("c.xml", edition("2003-07-01", [trimble] + antenna_swap("2003-06-21")))
+    write_file("b.xml", edition("2003-09-01T08:00:00Z", receivers + antenna_swap("2003-06-20")))
+    write_file("a.xml", edition("2004-01-15", [trimble] + antenna_swap("2003-06-20")))
+    write_file("lake.xml", quiet_lake)
+    write_file("jumps.csv", "station,time\nHILL,2003-06-21T12:00:00Z\n")
+    expect run_command("c.xml a.xml b.xml lake.xml --jumps jumps.csv --within 0h").stdout == """
+      Timeline of HILL
+        2001-04-02T10:00:00Z to 2003-06-20T00:00:00Z
+          antenna   known      TRM23903.00 [a1]
+          receiver  known      TRIMBLE 5700 [r1]
+          mount     known      PILLAR, height 5.0 [monument]
+        2003-06-20T00:00:00Z to 2003-06-21T00:00:00Z
+          antenna   uncertain  TRM23903.00 [a1]
+          antenna   uncertain  TRM29659.00, radome GSI [a2]
+          receiver  known      TRIMBLE 5700 [r1]
+          mount     known      PILLAR, height 5.0 [monument]
+        2003-06-21T00:00:00Z onward
+          antenna   known      TRM29659.00, radome GSI [a2]
+          receiver  known      TRIMBLE 5700 [r1]
+          mount     known      PILLAR, height 5.0 [monument]
+
+      {quiet_lake_timeline}
+
+      Contradictions: 0
+
+      Replaced editions: 2
+        HILL c.xml, prepared 2003-07-01Z
+          dropped: antenna removed 2003-06-21Z: TRM23903.00 [a1]
+          dropped: antenna installed 2003-06-21Z: TRM29659.00, radome GSI [a2]
+        HILL b.xml, prepared 2003-09-01T08:00:00Z
+          dropped: receiver removed 2003-06-20Z: TRIMBLE 5700 [r1]
+          dropped: receiver installed 2003-06-20Z: TRIMBLE NETRS [r2]
+
+      Jumps: 1
+        HILL 2003-06-21T12:00:00Z: unexplained
+          neighbors stayed still: LAKE
+
+      """
+  })
+}
+
+fn antenna_swap(date: Str, radome: Str = "GSI") -> List<Text> {
+  [
+    antenna("a1", "TRM23903.00", removed: date),
+    antenna("a2", "TRM29659.00", date, more: tag("antennaRadomeType", radome)),
+  ]
+}
+
+test "the JSON has replaced editions, at just the stations with any" with scenarios {
+  with_tool(() => {
+    trimble = receiver("r1", "TRIMBLE 5700")
+    serial = tag("manufacturerSerialNumber", "0220")
+    removed = antenna("a1", "TRM23903.00", removed: "2003-06-21", more: serial)
+    kept = antenna("a1", "TRM23903.00", more: serial)
+    write_file("old.xml", edition("2003-07-01T00:00:00Z", [trimble, removed]))
+    write_file("new.xml", edition("2004-01-15", [trimble, kept], monument: ""))
+    write_file("lake.xml", quiet_lake)
+    expect run_command("old.xml new.xml lake.xml --json").stdout
+      == [
+        `{"stations":[{"station":"HILL","periods":[{"start":"2001-04-02T10:00:00Z",`,
+        `"antenna":{"status":"known","records":[{"id":"a1","model":"TRM23903.00","serial":"0220","corrected":false,"source":"new.xml:7"}]},`,
+        `"receiver":{"status":"known","records":[{"id":"r1","model":"TRIMBLE 5700","corrected":false,"source":"new.xml:6"}]},`,
+        `"mount":{"status":"gap","records":[]}}],`,
+        `"contradictions":[],"replaced_editions":[{"file":"old.xml",`,
+        `"prepared":{"earliest":"2003-07-01T00:00:00Z","latest":"2003-07-01T23:59:59.999999Z"},`,
+        `"dropped":[`,
+        `{"kind":"mount","action":"installed","earliest":"2001-04-02T10:00:00Z","latest":"2001-04-02T10:00:00Z",`,
+        `"record":{"id":"monument","model":"PILLAR","height":"5.0","corrected":false,"source":"old.xml:4"}},`,
+        `{"kind":"antenna","action":"removed","earliest":"2003-06-21T00:00:00Z","latest":"2003-06-21T23:59:59.999999Z",`,
+        `"record":{"id":"a1","model":"TRM23903.00","serial":"0220","corrected":false,"source":"old.xml:7"}}]}]},`,
+        `{"station":"LAKE","periods":[{"start":"2000-01-05T03:00:00Z",`,
+        `"antenna":{"status":"known","records":[{"id":"a1","model":"TRM29659.00","corrected":false,"source":"lake.xml:4"}]},`,
+        `"receiver":{"status":"known","records":[{"id":"r1","model":"TRIMBLE 5700","corrected":false,"source":"lake.xml:7"}]},`,
+        `"mount":{"status":"known","records":[{"id":"m1","model":"steel pillar","corrected":false,"source":"lake.xml:10"}]}}],`,
+        `"contradictions":[]}]}`,
+        "\n",
+      ].join("")
   })
 }
 

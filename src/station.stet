@@ -4,7 +4,7 @@ part proofs/station
 import time
 import ./contradictions { Contradiction }
 import ./corrections { Entry }
-import ./editions
+import ./editions { ReplacedEdition }
 import ./equipment { Kind, Record, Statement }
 import ./position { Position }
 import ./station_log { StationLog }
@@ -17,6 +17,7 @@ pub type Station {
   pub readonly records: List<Record>,
   pub readonly periods: List<Period>,
   pub readonly contradictions: List<Contradiction>,
+  pub readonly replaced_editions: List<ReplacedEdition>,
 }
   // What's proved of `timeline.periods` holds for every station.
   claim @periods == timeline.periods(@records)
@@ -107,13 +108,18 @@ pub fn from_logs(logs: [StationLog]) -> List<Station> {
   prove every code, own in groups { are_logs_of(code, own, logs) }
   groups.map((code, own) => {
     standing = own.filter(log => editions.stands(log, own))
-    station = combine(code, standing)
+    station = combine(code, standing, editions.replaced(own))
     proof other_stations_are_ignored(station, own, logs)
     station
   })
 }
 
-fn combine(code: Str, logs: [StationLog]) -> Station {
+// `logs` are those that stand. Nothing else about the station depends on the replaced editions.
+fn combine(
+  code: Str,
+  logs: [StationLog],
+  take replaced_editions: List<ReplacedEdition>,
+) -> Station {
   claim result.code == code
   claim result.reflects(logs.flat_map(log => log.statements))
   claim every log in logs {
@@ -144,5 +150,6 @@ fn combine(code: Str, logs: [StationLog]) -> Station {
     periods: timeline.periods(records),
     records,
     contradictions: found,
+    replaced_editions,
   }
 }

@@ -22,6 +22,7 @@ pub fn write(stations: [Station], labeler: Labeler?, add: fn([u8]) fails io.Erro
 
   for station in stations { add(joined(timeline_lines(station))) }
   add(joined(contradiction_lines(stations)))
+  add(joined(replaced_lines(stations)))
 
   given = labeler else return
   offsets = Map.of(stations, station => (station.code, station.offset))
@@ -69,6 +70,26 @@ fn contradiction_lines(stations: [Station]) -> List<Text> {
       lines.push("  {station.code}: {wording.problem(contradiction)}")
       for each in wording.evidence(contradiction, station.offset) {
         lines.push("    {each.source}: {each.says}")
+      }
+    }
+  }
+
+  lines
+}
+
+fn replaced_lines(stations: [Station]) -> List<Text> {
+  count = stations.sum(station => station.replaced_editions.size)
+  if count == 0 { return [] }
+
+  var lines: List<Text> = ["", "Replaced editions: {count}"]
+  for station in stations {
+    for edition in station.replaced_editions {
+      lines.push(
+        "  {station.code} {edition.file}, prepared {edition.prepared.text_at(station.offset)}"
+      )
+      for event in edition.dropped {
+        what = "{event.record.key.kind} {event.action} {event.window.text_at(station.offset)}"
+        lines.push("    dropped: {what}: {wording.equipment(event.record)}")
       }
     }
   }
