@@ -478,6 +478,144 @@ test "a bad time stops the run, even in an edition that would be replaced" with 
   })
 }
 
+test "a new edition doesn't contradict the old one over a swap, or new ids" with scenarios {
+  with_tool(() => {
+    before = [receiver("r1", "TRIMBLE 5700"), antenna("a1", "TRM23903.00", "2001-04-02")]
+    after = [
+      receiver("x1", "TRIMBLE 5700"),
+      antenna("x2", "TRM23903.00", removed: "2003-06-12T02:00:00Z"),
+      antenna("x3", "TRM29659.00", "2003-06-12T02:00:00Z"),
+    ]
+    write_file("old.xml", edition("2001-04-03", before))
+    write_file("new.xml", edition("2003-07-01", after, pos: "36.1001 140.09 67.3"))
+    write_file("lake.xml", quiet_lake)
+    write_file("jumps.csv", "station,time\nHILL,2003-06-12\n")
+    logs = each("new.xml old.xml lake.xml", "old.xml lake.xml new.xml old.xml")
+    expect run_command("{logs} --jumps jumps.csv").stdout == """
+      Timeline of HILL
+        2001-04-02T10:00:00Z to 2003-06-12T02:00:00Z
+          antenna   known      TRM23903.00 [x2]
+          receiver  known      TRIMBLE 5700 [x1]
+          mount     known      PILLAR, height 5.0 [monument]
+        2003-06-12T02:00:00Z onward
+          antenna   known      TRM29659.00 [x3]
+          receiver  known      TRIMBLE 5700 [x1]
+          mount     known      PILLAR, height 5.0 [monument]
+
+      {quiet_lake_timeline}
+
+      Contradictions: 0
+
+      Replaced editions: 1
+        HILL old.xml, prepared 2001-04-03Z
+
+      Jumps: 1
+        HILL 2003-06-12: maintenance
+          antenna removed 2003-06-12T02:00:00Z: TRM23903.00 [x2]
+          antenna installed 2003-06-12T02:00:00Z: TRM29659.00 [x3]
+          neighbors stayed still: LAKE
+
+      """
+  })
+}
+
+test "an edition that's dated midnight stands beside one from noon that day" with scenarios {
+  with_tool(() => {
+    for (file, prepared, serial) in [
+      ("noon.xml", "2003-07-01T12:00:00Z", "0202"),
+      ("midnight.xml", "2003-07-01T00:00:00Z", "0220"),
+      ("first.xml", "2001-05-01", ""),
+    ] {
+      numbered = antenna("a1", "TRM23903.00", more: tag("manufacturerSerialNumber", serial))
+      write_file(file, edition(prepared, [receiver("r1", "TRIMBLE 5700"), numbered]))
+    }
+
+    expect run_command("noon.xml midnight.xml first.xml").stdout == """
+      Timeline of HILL
+        2001-04-02T10:00:00Z onward
+          antenna   conflict   TRM23903.00, serial 0220 [a1]
+          antenna   conflict   TRM23903.00, serial 0202 [a1]
+          receiver  known      TRIMBLE 5700 [r1]
+          mount     known      PILLAR, height 5.0 [monument]
+
+      Contradictions: 1
+        HILL: antenna a1 has versions that disagree, and none is the latest
+          midnight.xml:7: TRM23903.00, serial 0220, installed 2001-04-02T10:00:00Z, not removed
+          noon.xml:7: TRM23903.00, serial 0202, installed 2001-04-02T10:00:00Z, not removed
+
+      Replaced editions: 1
+        HILL first.xml, prepared 2001-05-01Z
+
+      """
+  })
+}
+
+test "our corrections apply to the standing edition, and drop nothing" with scenarios {
+  with_tool(() => {
+    write_file(
+      "ours.xml",
+      """
+        <stationLog station="HILL" utcOffset="+09:00">
+        <antennas>
+        </antennas>
+        <receivers>
+        </receivers>
+        <mounts>
+        </mounts>
+        <corrections>
+        <correction issued="2004-01-15">
+        <antenna id="a1"><model>TRM23903.00</model><installed>2001-04-02T10:00:00Z</installed><removed>2003-06-12T11:00:00</removed></antenna>
+        <antenna id="a2"><model>TRM29659.00</model><installed>2003-06-12T11:00:00</installed></antenna>
+        </correction>
+        <correction issued="2004-02-01">
+        <receiver id="r1"><model>TRIMBLE 5700</model><serial>77</serial><installed>2001-04-02T10:00:00Z</installed></receiver>
+        </correction>
+        </corrections></stationLog>
+        """,
+    )
+    antennas = antenna_swap("2003-06-21", radome: "")
+    removed = receiver("r1", "TRIMBLE 5700", removed: "2012-05-01T03:00:00Z")
+    write_file("hill.xml", edition("2012-06-01", [removed] + antennas))
+    write_file("old.xml", edition("2003-07-01", [receiver("r1", "TRIMBLE 5700")] + antennas))
+    write_file("lake.xml", quiet_lake)
+    write_file("jumps.csv", "station,time\nHILL,2003-06-12\n")
+    expect run_command("ours.xml hill.xml old.xml lake.xml --jumps jumps.csv").stdout == """
+      Timeline of HILL
+        2001-04-02T10:00:00Z to 2003-06-12T02:00:00Z
+          antenna   known      TRM23903.00 [a1, corrected]
+          receiver  conflict   TRIMBLE 5700 [r1]
+          receiver  conflict   TRIMBLE 5700, serial 77 [r1, corrected]
+          mount     known      PILLAR, height 5.0 [monument]
+        2003-06-12T02:00:00Z to 2012-05-01T03:00:00Z
+          antenna   known      TRM29659.00 [a2, corrected]
+          receiver  conflict   TRIMBLE 5700 [r1]
+          receiver  conflict   TRIMBLE 5700, serial 77 [r1, corrected]
+          mount     known      PILLAR, height 5.0 [monument]
+        2012-05-01T03:00:00Z onward
+          antenna   known      TRM29659.00 [a2, corrected]
+          receiver  conflict   TRIMBLE 5700, serial 77 [r1, corrected]
+          mount     known      PILLAR, height 5.0 [monument]
+
+      {quiet_lake_timeline}
+
+      Contradictions: 1
+        HILL: receiver r1 has versions that disagree, and none is the latest
+          hill.xml:6: TRIMBLE 5700, installed 2001-04-02T10:00:00Z, removed 2012-05-01T03:00:00Z
+          ours.xml:14: TRIMBLE 5700, serial 77, installed 2001-04-02T10:00:00Z, not removed (correction of 2004-01-31T15:00:00Z/2004-02-01T15:00:00Z)
+
+      Replaced editions: 1
+        HILL old.xml, prepared 2003-07-01Z
+
+      Jumps: 1
+        HILL 2003-06-12: maintenance
+          antenna removed 2003-06-12T02:00:00Z: TRM23903.00 [a1, corrected]
+          antenna installed 2003-06-12T02:00:00Z: TRM29659.00 [a2, corrected]
+          neighbors stayed still: LAKE
+
+      """
+  })
+}
+
 test "an edition stands if it records a removal after the next one was prepared" with scenarios {
   with_tool(() => {
     trimble = receiver("r1", "TRIMBLE 5700")
