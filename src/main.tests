@@ -6,7 +6,7 @@ import ./model
 import ./published { antenna, edition, receiver, tag }
 import ./samples { on }
 import ./window { Window }
-import ./world { Edits, When, World }
+import ./world { Edits, Visits, When, World }
 
 const hill: [u8] = embed "../examples/hill.xml"
 const lake: [u8] = embed "../examples/lake.xml"
@@ -832,6 +832,53 @@ test "the report on drawn logs, corrections, positions and jumps agrees with a s
   })
 }
 
+fn editions_at(station: json.Node) -> List<json.Node> {
+  listed = station.get("replaced_editions") else return []
+  listed.items().list()
+}
+
+fn hours_in(window: json.Node) -> List<Int> {
+  first = hour_of(window.at("earliest").text())
+  day = List.filled_by(24, hour => first + hour)
+  if window.at("latest").text().ends_with(":59:59.999999Z") { day } else { [first] }
+}
+
+fn replaced_editions_in(report: Str) -> List<Text> {
+  tree = json.parse(report)
+  var found = List<Text>()
+  for station in tree.at("stations").items() {
+    for each in editions_at(station) {
+      prepared = hours_in(each.at("prepared"))
+      found.push("{station.at("station").text()} {each.at("file").text()} {prepared}")
+      for change in each.at("dropped").items() {
+        entry = "{change.at("kind").text()} {change.at("record").at("id").text()}"
+        found.push("{entry} {change.at("action").text()} {hours_in(change)}")
+      }
+    }
+  }
+
+  found
+}
+
+test "the report on drawn editions agrees with the model, and with the same entries in our own XML" (
+  visits: Visits,
+  edits: Edits,
+  hours: Hours,
+) with scenarios {
+  drawn = World.after(edits, visits)
+  with_tool(() => {
+    run = run_command("{drawn.write_files()} --within {hours}h --json")
+    expect run.exit_code == 0 and run.stderr == ""
+    expect replaced_editions_in(run.stdout) == model.replaced_editions(drawn)
+
+    found = findings_in(run.stdout).sorted()
+    expect found == model.findings(drawn, hours, 50).sorted()
+
+    by_hand = run_command("{model.converted(drawn).write_files()} --within {hours}h --json")
+    expect found == findings_in(by_hand.stdout).sorted()
+  })
+}
+
 const punctuation = ascii_set(":,()")
 
 // Evens out a line's spaces and punctuation, and puts each time or day as its first moment in UTC.
@@ -878,6 +925,23 @@ fn contradiction_lines(stations: [json.Node]) -> List<Text> {
   lines
 }
 
+fn replaced_lines(stations: [json.Node]) -> List<Text> {
+  count = stations.sum(station => editions_at(station).size)
+  var lines: List<Text> = if count == 0 { [] } else { ["", "Replaced editions: {count}"] }
+  for station in stations {
+    for each in editions_at(station) {
+      prepared = each.at("prepared").at("earliest").text()
+      lines.push("{station.at("station").text()} {each.at("file").text()}, prepared {prepared}")
+      for change in each.at("dropped").items() {
+        what = ["kind", "action", "earliest"].map(name => change.at(name).text()).join(" ")
+        lines.push("dropped: {what}: {record_text(change.at("record"))}")
+      }
+    }
+  }
+
+  lines
+}
+
 fn jump_text(jump: json.Node) -> Text { "{jump.at("station").text()} {jump.at("time").text()}" }
 
 fn jump_lines(labeled: json.Node, stations: [json.Node]) -> List<Text> {
@@ -911,13 +975,22 @@ fn jump_lines(labeled: json.Node, stations: [json.Node]) -> List<Text> {
 
 test "the text report on drawn logs says what the JSON does, line for line" (edits: Edits)
     with scenarios {
+  expect_same_reports(World.after(edits))
+}
+
+test "so does the text report on drawn editions" (visits: Visits, edits: Edits) with scenarios {
+  expect_same_reports(World.after(edits, visits))
+}
+
+fn expect_same_reports(drawn: World) {
   with_tool(() => {
-    arguments = World.after(edits).write_files()
+    arguments = drawn.write_files()
     report = json.parse(run_command("{arguments} --json").stdout)
     stations = report.at("stations").items().list()
     labeled = report.at("jumps").items().list()
 
     var expected = stations.flat_map(timeline_lines) + contradiction_lines(stations)
+    expected.append(replaced_lines(stations))
     expected.append(["", "Jumps: {labeled.size}"])
     for each in labeled { expected.append(jump_lines(each, stations)) }
     expect run_command(arguments).stdout.lines().map(evened) == expected.map(line => evened(line))

@@ -3,7 +3,7 @@
 // A time is the list of whole hours that it could mean, counted from 1 June 2005 in UTC, and the
 // model tries them all. Its findings are lines of text, in no order.
 import ./equipment { Kind }
-import ./world { Id, Listed, Site, Step, When, World, km_per_step }
+import ./world { Id, Listed, LogFile, Said, Site, Stay, Step, When, World, file_name, km_per_step }
 
 const long_ago = -1000
 const far_ahead = 1000
@@ -253,9 +253,101 @@ fn Model.findings_on(self, jump: Listed) -> List<Text> {
   found
 }
 
+// In an edition, midnight stands for its day.
+fn as_meant(when: When) -> When {
+  if when.quarter == 0 { When { day: when.day, quarter: none } } else { when }
+}
+
+data Published { said: Said, action: Str, hours: List<Int> }
+
+fn changes_in(edition: LogFile) -> List<Published> {
+  // A stay with no installation went in on 1 January 2000, which is 1,978 days earlier.
+  opening_day = List.filled_by(24, hour => hour - 1978 * 24 - edition.hours_east)
+  var found = List<Published>()
+  for said in edition.said {
+    installed = said.stay?.installed.map(when => hours(as_meant(when), edition.hours_east))
+    found.push(Published { said, action: "installed", hours: installed else opening_day })
+    removed = said.stay?.removed else continue
+    found.push(Published {
+      said,
+      action: "removed",
+      hours: hours(as_meant(removed), edition.hours_east),
+    })
+  }
+
+  found
+}
+
+// It's empty for one of our own logs.
+fn prepared_in(log: LogFile) -> List<Int> {
+  log.prepared.map(when => hours(as_meant(when), log.hours_east)) else []
+}
+
+fn is_replaced(log: LogFile, world: World) -> Bool {
+  recorded = prepared_in(log) + changes_in(log).flat_map(each => each.hours)
+  log.prepared is not none
+    and world.logs.any(
+      other => other.site == log.site
+        and other.prepared is not none
+        and prepared_in(other).all(late => recorded.all(early => early < late))
+    )
+}
+
+// Returns the world in which the standing editions were converted by hand to our own XML.
+pub fn converted(world: World) -> World {
+  logs = world.logs.filter(log => not is_replaced(log, world)).map(log => {
+    if log.prepared is none { return log }
+    said = log.said.map(each => Said {
+      ..each,
+      stay: Stay {
+        installed: each.stay?.installed.map(as_meant),
+        removed: each.stay?.removed.map(as_meant),
+      },
+    })
+
+    LogFile { ..log, prepared: none, said }
+  })
+
+  World { ..world, logs }
+}
+
+// These findings are in the report's order.
+pub fn replaced_editions(world: World) -> List<Text> {
+  var replaced = List<(Text, LogFile)>()
+  for at, log in world.logs {
+    if is_replaced(log, world) { replaced.push((file_name(at), log)) }
+  }
+
+  var found = List<Text>()
+  for (file, log) in replaced.sorted_by(
+    ((name, each)) => (each.site.code, prepared_in(each)[0], name[..])
+  ) {
+    found.push("{log.site.code} {file} {prepared_in(log)}")
+    kept = world.logs
+      .filter(
+        other => other.site == log.site
+          and other.prepared is not none
+          and not is_replaced(other, world)
+      )
+      .flat_map(changes_in)
+    for change in changes_in(log) {
+      is_kept = kept.any(
+        other => other.said.kind == change.said.kind
+          and other.action == change.action
+          and other.hours.any(hour => change.hours.has(hour))
+      )
+      if not is_kept {
+        found.push("{change.said.kind} {change.said.id} {change.action} {change.hours}")
+      }
+    }
+  }
+
+  found
+}
+
 pub fn findings(world: World, within_hours: Int, radius_km: Int) -> List<Text> {
   model = Model {
-    histories: Site.all.map(site => history_of(site, world)),
+    histories: Site.all.map(site => history_of(site, converted(world))),
     jumps: world.jumps,
     within_hours,
     radius_km,

@@ -4,6 +4,7 @@
 // contradict themselves.
 import server/scenarios { write_file }
 import ./equipment { Kind }
+import ./published { tag }
 
 // Stations stand along one parallel. With a radius of 50 km, B is the neighbor of A and of C.
 pub table Site | code: Str | start: Step {
@@ -24,12 +25,20 @@ pub data When { day: Day, quarter: Quarter? }
 // Without `installed`, it went in years before.
 pub data Stay { installed: When? = none, removed: When? = none }
 
-pub type Id = first | second | third
+pub type Id = first | second | third | monument
 
 // Without `issued` it's an original, and without `stay` a withdrawal.
 pub data Said { kind: Kind, id: Id, issued: When? = none, stay: Stay? }
 
-pub data LogFile { site: Site, step: Step? = none, hours_east: Int = 9, said: List<Said> = [] }
+// With `prepared` it's an edition, which writes its offset in every time.
+pub data LogFile {
+  site: Site,
+  prepared: When? = none,
+  step: Step? = none,
+  hours_east: Int = 9,
+  said: List<Said> = [],
+}
+
 pub data Listed { site: Site, when: When, list: Int }
 pub data World { logs: List<LogFile>, jumps: List<Listed>, last_list: Int = 0 }
 
@@ -48,15 +57,41 @@ pub type Edit =
 
 pub type Edits = List<Edit> where it.size <= 12
 
-pub fn World.after(edits: [Edit]) -> World {
+// A piece is swapped, and the station's log is published in a new edition.
+pub data Visit { site: Site, kind: Kind, when: When, prepared: When, step: Step?, is_in_utc: Bool }
+pub type Visits = List<Visit> where it.size <= 8
+
+pub fn World.after(edits: [Edit], visits: [Visit] = []) -> World {
   said = Kind.all.map(kind => Said { kind, id: :first, stay: Stay {} })
   var world = World {
     logs: Site.all.map(site => LogFile { site, step: site.start, said }),
     jumps: [],
   }
 
+  for each in visits { world.visit(each) }
   for each in edits { world.apply(each) }
+  for edit log in world.logs {
+    if log.prepared is not none { log.said = publishable(log.said) }
+  }
+
   world
+}
+
+fn World.visit(edit self, visit: Visit) {
+  at = Int(visit.site)
+  if @logs[at].prepared is not none { @logs.push(@logs[at]) }
+  @apply(:swap(visit.site, visit.kind, visit.when))
+  edit log = @logs[at]
+  log.prepared = visit.prepared
+  log.step = visit.step
+  log.hours_east = if visit.is_in_utc { 0 } else { 9 }
+}
+
+// GeodesyML has just the latest mount, which comes first.
+fn publishable(said: [Said]) -> List<Said> {
+  others = said.filter(each => each.kind is not :mount)
+  mount = said.last_where(each => each.kind is :mount) else return others
+  [Said { ..mount, id: :monument }] + others
 }
 
 fn World.apply(edit self, change: Edit) {
@@ -104,6 +139,9 @@ pub fn When.written(self) -> Text {
   "2005-06-0{@day}" + (@quarter.map(quarter => "T{(quarter * 6).zero_pad(2)}:00:00") else "")
 }
 
+// A correction's file can come before or after its original's, by name and on the command line.
+pub fn file_name(at: Int) -> Text { "{(at * 7 + 5) % 23}.xml" }
+
 // Writes the world's files, and returns the arguments that name them.
 pub fn World.write_files(self) -> Text {
   var options = List<Text>()
@@ -114,9 +152,8 @@ pub fn World.write_files(self) -> Text {
 
   var arguments = options.join(" ")
   for at, log in @logs {
-    // A correction's file can come before or after its original's, by name and on the command line.
-    name = "{(at * 7 + 5) % 17}.xml"
-    write_file(name, log.xml())
+    name = file_name(at)
+    write_file(name, log.prepared.map(when => log.geodesy_ml(when)) else log.xml())
     arguments = if at % 2 == 0 { "{arguments} {name}" } else { "{name} {arguments}" }
   }
 
@@ -154,4 +191,22 @@ fn Stay.xml(self) -> Text {
   installed = @installed?.written() else "2000-01-01"
   removed = @removed?.written() else ""
   "<model>M</model><installed>{installed}</installed><removed>{removed}</removed>"
+}
+
+fn LogFile.geodesy_ml(self, prepared: When) -> Text {
+  offset = "+0{@hours_east}:00"
+  var monument = "", entries = List<Text>()
+  for each in @said {
+    stay = each.stay else panic("an edition withdraws nothing")
+    installed = (stay.installed?.written() else "2000-01-01") + offset
+    removed = stay.removed.map(when => when.written() + offset) else ""
+    match each.kind {
+      :antenna => entries.push(published.antenna("{each.id}", "M", installed, removed))
+      :receiver => entries.push(published.receiver("{each.id}", "M", installed, removed))
+      :mount => monument = tag("monumentDescription", "M") + tag("dateInstalled", installed)
+    }
+  }
+
+  pos = @step.map(step => "36 {140.0 + 0.3 * F64(step)}") else ""
+  published.edition(prepared.written() + offset, entries, monument, pos, @site.code)
 }
