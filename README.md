@@ -21,7 +21,8 @@ That prints [this report](test/expected/report.txt).
 
 It exits with 0 after a report, even one that lists contradictions, with 2 for a bad option or file,
 with 3 if the output couldn't be written, and with 141 if its pipe was closed. 1,300 stations with
-78,000 jumps take about six seconds and 220 MB.
+78,000 jumps take about six seconds and 220 MB. An archive of 13,000 editions (60 MB of GeodesyML) takes
+about ten seconds and 170 MB, and about a second more for each further 10 MB of files.
 
 ## What goes in
 **A log** is UTF-8 XML, in our own form or in GeodesyML. A station may have several logs, in either form,
@@ -129,13 +130,22 @@ don't say that it always does.
 - A date with no time is read as every moment of its local day. Two events count as coinciding exactly
   when some reading of their dates brings them within the tolerance.
 
+**Editions**
+- One edition replaces another exactly as described above, so never if it may have been prepared before
+  something that the other records. Our own logs neither replace nor are replaced. Each replaced edition is
+  replaced by one that stands.
+- In whatever order the logs come, a station's records and positions come from just its standing logs, by
+  the same rules for both forms. That an edition is read as the same entries as our own XML is only tested.
+- Every replaced edition is listed, and no other, with exactly those of its changes that no standing edition
+  matches. So each of its installations and removals is either matched or listed as dropped.
+
 **Corrections**
 - A correction replaces another of its entry exactly when it was issued later, however their dates are
   read. One that's left replaces each original, with just the limit above.
 - So if an original has a removal, and no correction surely came after that, the entry is still on record
   as removed, unless a correction withdraws it. Any record that has it still there is disputed.
-- In whatever order the logs come, a station's records are just what its own logs say that hasn't been
-  replaced or withdrawn. A record is disputed exactly when a different version stands too, or it has no
+- In whatever order the logs come, a station's records are just what its standing logs say that hasn't
+  been replaced or withdrawn. A record is disputed exactly when a different version stands too, or it has no
   original. An undisputed entry counts once, however often it's repeated.
 
 **Timelines**
@@ -155,8 +165,8 @@ don't say that it always does.
   an overlap or a lack of time that's listed.
 
 **Neighbors**
-- Two stations are neighbors exactly when all the positions in their logs are within the radius of each
-  other, and far apart when all are beyond it. One with no log or no position is neither. The distance
+- Two stations are neighbors exactly when all the positions in their standing logs are within the radius
+  of each other, and far apart when all are beyond it. One with no log or no position is neither. The distance
   between two positions is only tested.
 
 **Jumps**
@@ -171,13 +181,17 @@ don't say that it always does.
   ten and a count comes after the label, and is only tested.
 
 **Only tested** are:
-- Reading the XML, the CSV, offsets and times of day, and passing on the files and options.
+- Reading both forms of XML, the CSV, offsets and times of day, including GeodesyML's midnight, and passing
+  on the files and options.
 - Distances, which are compared with another formula to within a meter.
-- The order of the stations, records, contradictions and evidence, that no contradiction or piece of
-  evidence is given twice, and which positions are quoted when logs disagree.
-- What both reports say. On drawn logs, corrections, positions and jumps, the JSON is compared with a
-  [slow model](src/model.tests), and the text with the JSON.
+- The order of the stations, records, contradictions, replaced editions, dropped changes and evidence, that
+  no contradiction, edition or piece of evidence is given twice, and which positions are quoted when logs
+  disagree.
+- What both reports say. On drawn logs, editions, corrections, positions and jumps, the JSON is compared
+  with a [slow model](src/model.tests), and the text with the JSON. The findings on drawn editions are also
+  compared with those on the same entries in our own XML.
 
 A script also runs a network of 1,300 stations, and looks for each of its jumps in both reports. Another
-checks that a report is printed as it's worked out. The tests use made-up logs, and no real ones.
+runs an archive of 13,000 editions, and a third checks that a report is printed as it's worked out.
+The tests use made-up logs, and no real ones.
 **Only made-up GeodesyML was tried,** and none from a publisher.

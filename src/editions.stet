@@ -1,5 +1,7 @@
 // Says which of a station's published editions still stand, and what the others' history lost.
-import ./equipment { Action, Record }
+part proofs/editions
+
+import ./equipment { Action, Kind, Record, Statement }
 import ./station_log { StationLog }
 import ./window { Window }
 
@@ -29,8 +31,14 @@ pub fn replaces(later: StationLog, earlier: StationLog) -> Bool {
     and earlier.statements.all(each => each.installation?.is_all_before(prepared) else true)
 }
 
+pub spec fn is_replaced(log: StationLog, logs: [StationLog]) -> Bool {
+  any other in logs { replaces(other, log) }
+}
+
 // One of our own logs always stands, and so does an edition that no other replaces.
 pub fn stands(log: StationLog, logs: [StationLog]) -> Bool {
+  claim result == not is_replaced(log, logs)
+
   log.prepared is none or not logs.any(other => replaces(other, log))
 }
 
@@ -40,6 +48,10 @@ pub data Event { record: Record, action: Action, window: Window }
 // Returns them in the order of the log's entries, with an entry's installation first.
 fn events_in(log: StationLog) -> List<Event> {
   claim every event: Event { result.has(event) == records(log, event) }
+  claim every event: Event {
+    result.any(other => event.matches(other))
+      == has_change(log, event.record.key.kind, event.action, event.window)
+  }
 
   var events = List<Event>()
   for statement in log.statements {
@@ -54,7 +66,7 @@ fn events_in(log: StationLog) -> List<Event> {
   events
 }
 
-pub spec fn records(log: StationLog, event: Event) -> Bool {
+spec fn records(log: StationLog, event: Event) -> Bool {
   event.record.installation.time_of(event.action) == event.window
     and not (event.record.is_correction or event.record.is_disputed)
     and any statement in log.statements {
@@ -66,11 +78,6 @@ pub spec fn records(log: StationLog, event: Event) -> Bool {
 
 // It may be the same change. Ids and models aren't compared, since editions can revise those.
 fn Event.matches(self, other: Event) -> Bool {
-  claim result
-    == (@record.key.kind == other.record.key.kind
-      and @action == other.action
-      and any moment: Moment { @window.has(moment) and other.window.has(moment) })
-
   @record.key.kind == other.record.key.kind
     and @action == other.action
     and @window.is_near(other.window, 0s)
@@ -78,18 +85,135 @@ fn Event.matches(self, other: Event) -> Bool {
 
 pub data ReplacedEdition { file: Text, prepared: Window, dropped: List<Event> }
 
-// Takes one station's logs. Returns its replaced editions, by earliest preparation and then file.
-pub fn replaced(logs: [StationLog]) -> List<ReplacedEdition> {
-  kept = logs.filter(log => log.prepared is not none and stands(log, logs)).flat_map(events_in)
-  var found = List<ReplacedEdition>()
-  for log in logs {
-    if log.prepared is some(prepared) and not stands(log, logs) {
-      dropped = events_in(log).filter(event => not kept.any(other => event.matches(other)))
+spec fn has_change(log: StationLog, kind: Kind, action: Action, time: Window) -> Bool {
+  any statement in log.statements {
+    statement.key.kind == kind
+      and statement.installation?.time_of(action) is some(theirs)
+      and time.is_near(theirs, 0s)
+  }
+}
 
-      // A file that's named twice is still one edition.
-      found.push_unique(ReplacedEdition { file: log.source.file, prepared, dropped })
+spec fn is_standing_edition(code: Str, log: StationLog, logs: [StationLog]) -> Bool {
+  log.station == code and log.prepared is not none and not is_replaced(log, logs)
+}
+
+// A standing edition of the station has a change of this kind that may be at the same moment.
+spec fn is_matched(
+  code: Str,
+  kind: Kind,
+  action: Action,
+  time: Window,
+  logs: [StationLog],
+) -> Bool {
+  any log in logs {
+    is_standing_edition(code, log, logs) and has_change(log, kind, action, time)
+  }
+}
+
+// It names the log, and has just those of its changes that aren't matched.
+spec fn ReplacedEdition.describes(self, log: StationLog, logs: [StationLog]) -> Bool {
+  @file == log.source.file and log.prepared == @prepared and every event: Event {
+    @dropped.has(event)
+      == (records(log, event)
+        and not is_matched(log.station, event.record.key.kind, event.action, event.window, logs))
+  }
+}
+
+// The list has all of the station's replaced editions, and nothing else.
+pub spec fn lists_replaced(listed: [ReplacedEdition], code: Str, logs: [StationLog]) -> Bool {
+  (every log in logs {
+    if log.station == code and is_replaced(log, logs) {
+      any each in listed { each.describes(log, logs) }
+    }
+  })
+    and every each in listed {
+      any log in logs {
+        log.station == code and is_replaced(log, logs) and each.describes(log, logs)
+      }
+    }
+}
+
+fn standing_events(code: Str, logs: [StationLog]) -> List<Event> {
+  claim are_kept(result, code, logs)
+
+  var kept = List<Event>()
+  for at, log in logs {
+    invariant every event: Event {
+      kept.any(other => event.matches(other)) == any done in logs[..at] {
+        is_standing_edition(code, done, logs)
+          and has_change(done, event.record.key.kind, event.action, event.window)
+      }
+    }
+
+    if log.station == code and log.prepared is not none and stands(log, logs) {
+      kept.append(events_in(log))
+    }
+  }
+
+  kept
+}
+
+// Returns the station's replaced editions, by earliest preparation and then file name.
+pub fn replaced(code: Str, logs: [StationLog]) -> List<ReplacedEdition> {
+  claim lists_replaced(result, code, logs)
+
+  kept = standing_events(code, logs)
+  var found = List<ReplacedEdition>()
+  for at, log in logs {
+    invariant every done in logs[..at] {
+      if done.station == code and is_replaced(done, logs) {
+        any each in found { each.describes(done, logs) }
+      }
+    }
+
+    invariant every each in found {
+      any done in logs {
+        done.station == code and is_replaced(done, logs) and each.describes(done, logs)
+      }
+    }
+
+    if log.station == code and log.prepared is some(prepared) and not stands(log, logs) {
+      dropped = events_in(log).filter(event => not kept.any(other => event.matches(other)))
+      edition = ReplacedEdition { file: log.source.file, prepared, dropped }
+      prove edition.describes(log, logs)
+      found.push_unique(edition)  // A file that's named twice is still one edition.
     }
   }
 
   found.sorted_by(each => (each.prepared.first, each.file[..]))
+}
+
+// History can't be rewritten unseen. Each change in any edition is in one that stands, or is
+// listed.
+pub proof fn no_change_vanishes(
+  log: StationLog,
+  statement: Statement,
+  action: Action,
+  time: Window,
+  logs: [StationLog],
+  listed: [ReplacedEdition],
+) {
+  require lists_replaced(listed, log.station, logs), any each in logs { identical(each, log) }
+  require log.prepared is not none, log.statements.has(statement)
+  require statement.installation?.time_of(action) == time
+
+  claim is_matched(log.station, statement.key.kind, action, time, logs) or any each in listed {
+    each.file == log.source.file and any event in each.dropped {
+      event.record.key == statement.key and event.action == action and event.window == time
+    }
+  }
+
+  installation = statement.installation else return
+  record = Record { key: statement.key, source: statement.source, installation }
+  prove records(log, Event { record, action, window: time })
+}
+
+// Editions can't all replace each other. For each that's replaced, one stands whose author could
+// have known all that it records.
+pub proof fn a_successor_stands(log: StationLog, logs: [StationLog]) {
+  claim if is_replaced(log, logs) {
+    any later in logs { replaces(later, log) and not is_replaced(later, logs) }
+  }
+
+  if logs.size > 0 { a_successor_stands(log, logs[..logs.size - 1]) }
 }

@@ -53,7 +53,7 @@ fn dropped_by(kind: Kind, installed: Str, removed: Str?) -> Text {
     edition_of("HILL", "2004-01-01", [record(kind, "B", installed, removed)]),
     log_of("HILL", [stay]),
   ]
-  [earlier] = replaced(logs) else panic("one edition is replaced")
+  [earlier] = replaced("HILL", logs) else panic("one edition is replaced")
   earlier.dropped.map(each => "{each.action}").join(" ")
 }
 
@@ -76,5 +76,5 @@ test "replaced editions are listed once, by earliest preparation and then file n
     edition_of("HILL", "2004-01-01", [], "e.xml"),
     edition_of("HILL", "2003-01-01", [], "c.xml"),
   ]
-  expect replaced(logs).map(each => each.file) == ["b.xml", "c.xml", "d.xml", "a.xml"]
+  expect replaced("HILL", logs).map(each => each.file) == ["b.xml", "c.xml", "d.xml", "a.xml"]
 }

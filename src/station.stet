@@ -59,7 +59,7 @@ pub proof fn conflicts_are_listed(station: Station, period: Period, kind: Kind) 
 
 // The log is one of this station's, and isn't an edition that's been replaced.
 spec fn counts_for(code: Str, log: StationLog, logs: [StationLog]) -> Bool {
-  log.station == code and editions.stands(log, logs)
+  log.station == code and not editions.is_replaced(log, logs)
 }
 
 spec fn statements_about(code: Str, logs: [StationLog]) -> [Statement] {
@@ -100,16 +100,21 @@ pub fn from_logs(logs: [StationLog]) -> List<Station> {
   claim result.all_distinct(station => station.code)
 
   claim every station in result { station.follows(logs) }
+  claim every station in result {
+    editions.lists_replaced(station.replaced_editions, station.code, logs)
+  }
 
   in_order = logs.sorted_by(log => (log.station[..], log.source.file[..]))
   prove is_permutation(in_order, logs)
   proof permutation_has_same_items(in_order, logs)
   groups = in_order.group_by(log => log.station)
-  prove every code, own in groups { are_logs_of(code, own, logs) }
+  prove every code, own in groups { editions.are_logs_of(code, own, logs) }
   groups.map((code, own) => {
     standing = own.filter(log => editions.stands(log, own))
-    station = combine(code, standing, editions.replaced(own))
-    proof other_stations_are_ignored(station, own, logs)
+    station = combine(code, standing, editions.replaced(code, own))
+    proof editions.other_stations_are_ignored(station.replaced_editions, code, own, logs)
+    prove are_standing_logs_of(code, standing, logs)
+    proof other_logs_are_ignored(station, standing, logs)
     station
   })
 }
@@ -120,7 +125,7 @@ fn combine(
   logs: [StationLog],
   take replaced_editions: List<ReplacedEdition>,
 ) -> Station {
-  claim result.code == code
+  claim result.code == code and result.replaced_editions == old replaced_editions
   claim result.reflects(logs.flat_map(log => log.statements))
   claim every log in logs {
     if log.position is some(position) { result.positions.has(position) }

@@ -1,19 +1,19 @@
 // Lemmas for the claims on stations.
 part of station
 
-spec fn are_logs_of(code: Str, own: [StationLog], logs: [StationLog]) -> Bool {
+spec fn are_standing_logs_of(code: Str, own: [StationLog], logs: [StationLog]) -> Bool {
   (every log in own {
-    log.station == code and any each in logs { identical(each, log) }
+    counts_for(code, log, logs) and any each in logs { identical(each, log) }
   })
     and every log in logs {
-      if log.station == code {
+      if counts_for(code, log, logs) {
         any each in own { identical(each, log) }
       }
     }
 }
 
-proof fn other_stations_are_ignored(station: Station, own: [StationLog], logs: [StationLog]) {
-  require are_logs_of(station.code, own, logs)
+proof fn other_logs_are_ignored(station: Station, own: [StationLog], logs: [StationLog]) {
+  require are_standing_logs_of(station.code, own, logs)
   require station.reflects(own.flat_map(log => log.statements))
   claim station.reflects(statements_about(station.code, logs))
 

@@ -1,0 +1,46 @@
+// Lemmas for the claims on editions.
+part of editions
+
+// `kept` has a match for a change exactly when one of the station's standing editions does.
+spec fn are_kept(kept: [Event], code: Str, logs: [StationLog]) -> Bool {
+  every event: Event {
+    kept.any(other => event.matches(other))
+      == is_matched(code, event.record.key.kind, event.action, event.window, logs)
+  }
+}
+
+// `own` has all of the station's logs, and no others.
+pub spec fn are_logs_of(code: Str, own: [StationLog], logs: [StationLog]) -> Bool {
+  (every log in own {
+    log.station == code and any each in logs { identical(each, log) }
+  })
+    and every log in logs {
+      if log.station == code {
+        any each in own { identical(each, log) }
+      }
+    }
+}
+
+pub proof fn other_stations_are_ignored(
+  listed: [ReplacedEdition],
+  code: Str,
+  own: [StationLog],
+  logs: [StationLog],
+) {
+  require are_logs_of(code, own, logs), lists_replaced(listed, code, own)
+  claim every log: StationLog {
+    if log.station == code { is_replaced(log, own) == is_replaced(log, logs) }
+  }
+
+  claim lists_replaced(listed, code, logs)
+
+  prove every log: StationLog {
+    if log.station == code { is_replaced(log, own) == is_replaced(log, logs) }
+  }
+
+  prove every kind: Kind, action: Action, time: Window {
+    is_matched(code, kind, action, time, own) == is_matched(code, kind, action, time, logs)
+  }
+
+  prove every log in own, each in listed { each.describes(log, own) == each.describes(log, logs) }
+}
