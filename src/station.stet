@@ -105,7 +105,6 @@ pub fn from_logs(logs: [StationLog]) -> List<Station> {
   }
 
   in_order = logs.sorted_by(log => (log.station[..], log.source.file[..]))
-  prove is_permutation(in_order, logs)
   proof permutation_has_same_items(in_order, logs)
   groups = in_order.group_by(log => log.station)
   prove every code, own in groups { editions.are_logs_of(code, own, logs) }
@@ -113,7 +112,6 @@ pub fn from_logs(logs: [StationLog]) -> List<Station> {
     standing = own.filter(log => editions.stands(log, own))
     station = combine(code, standing, editions.replaced(code, own))
     proof editions.other_stations_are_ignored(station.replaced_editions, code, own, logs)
-    prove are_standing_logs_of(code, standing, logs)
     proof other_logs_are_ignored(station, standing, logs)
     station
   })

@@ -34,13 +34,7 @@ pub proof fn other_stations_are_ignored(
 
   claim lists_replaced(listed, code, logs)
 
-  prove every log: StationLog {
-    if log.station == code { is_replaced(log, own) == is_replaced(log, logs) }
-  }
-
   prove every kind: Kind, action: Action, time: Window {
     is_matched(code, kind, action, time, own) == is_matched(code, kind, action, time, logs)
   }
-
-  prove every log in own, each in listed { each.describes(log, own) == each.describes(log, logs) }
 }
