@@ -1,10 +1,9 @@
 # Notes
 
 ## Open questions about the spec
-- **Should a correction follow its equipment when a new edition changes the ids?** Corrections apply by
-  id, as the owner asked. If the standing editions no longer have that id, the correction is listed as
-  having no original. If they give it to another piece of the same kind, the correction replaces that
-  piece, with no warning beyond any gap or overlap that results.
+- **Should a jump that `--min-mm` leaves out still count against another station's?** The ticket only takes
+  away its label and its own entry, so by rule 5 it still counts. A 6 mm jump at an antenna swap is `shared`
+  if a neighbor lists 1 mm that day. With that row trimmed by hand, it could be `maintenance`.
 
 ## Rules that must always hold
 1. A station's periods never overlap, and no time between them goes missing.
@@ -16,12 +15,14 @@
 7. An original's removal never vanishes because of a correction that gives none and may have been issued
    before it, whatever order the files come in.
 8. Shortening the evidence changes no label, and the report says how much was left out.
-9. Every jump in the lists is in the report, once for each time it's listed, in the order given.
+9. Every jump in the lists is in the report, once for each time it's listed, in the order given. With
+   `--min-mm`, that's every jump that reaches it in some direction, or gives no size.
 10. Every installation and removal in a replaced edition is either matched in a standing edition or listed
     as dropped.
 11. An edition is never replaced by one that may have been prepared before something it records.
 12. A station gets the same timeline and labels from its standing editions as from the same entries in our
     own XML, whatever order the files come in.
+13. The jumps that stay and those counted as left out add up to the jumps in the lists.
 
 ## Other rules
 - A date is a day at the offset that its log states. In the jump list it's a day in UTC, unless it
@@ -39,6 +40,7 @@
 - Only an edition can be replaced by a later log. Among the logs that stand, an entry that's the same in
   two counts once, and one that differs is a contradiction.
 - Corrections replace one another by their dates alone, even if only the earlier one gives a removal.
+- A correction goes by kind and id alone, even if a new edition gives that id to another piece.
 - Corrections that may have been issued at the same time, such as on one day, both stand.
 - A disputed entry, or a correction with no original, is a `conflict` for as long as it may be installed.
 - An entry that isn't removed after it's installed is in no period. It's listed as a contradiction,
@@ -57,7 +59,8 @@
   jump's day, or at its instant.
 - A station is at an unknown distance if either has no log or no position, or if their logs give
   positions both inside and outside the radius. Distances are on a sphere.
-- If `--within` or `--radius-km` is repeated, the last one counts.
+- If `--within`, `--radius-km` or `--min-mm` is repeated, the last one counts.
+- A jump that's left out is still evidence, so `--min-mm` changes nothing about a jump that stays.
 
 ### GeodesyML
 - Attributes' prefixes are ignored too, so an entry with both `id` and `gml:id` has a repeat. An empty
