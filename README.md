@@ -73,6 +73,11 @@ mistyped as far in the future. An edition is replaced whole, with its position. 
 with each other and with our own logs, which never replace an edition or are replaced by one. Their entries
 are originals, so corrections apply to them by id, with the limit above.
 
+That brings another limit: **a correction goes by kind and id alone, even if a new edition gives that id to
+another piece.** It then replaces that piece, with no warning beyond any gap or overlap that results. If no
+standing log has the id any more, the correction is listed as having no original. So check your corrections
+when an edition changes its ids.
+
 **The jump list** is CSV with the columns `station` and `time`, and optionally `east_mm`, `north_mm`
 and `up_mm`. None of those five may be repeated, even in another case or with spaces around it. Other
 columns are ignored, and may share a name. Give the logs of all its stations, since those say where

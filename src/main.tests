@@ -616,6 +616,35 @@ test "our corrections apply to the standing edition, and drop nothing" with scen
   })
 }
 
+test "a correction goes by its id, even if a new edition gives that to another piece"
+    with scenarios {
+  with_tool(() => {
+    correction = antenna_correction("2002-01-15", "<model>OLD</model><serial>0220</serial>")
+    write_file(
+      "ours.xml",
+      "<stationLog station='HILL' utcOffset='Z'><corrections>{correction}</corrections></stationLog>",
+    )
+    write_file("old.xml", edition("2001-05-01", [antenna("a1", "OLD")]))
+    write_file("new.xml", edition("2003-07-01", [
+      antenna("a0", "OLD", removed: "2003-06-12T02:00:00Z"),
+      antenna("a1", "NEW", "2003-06-12T02:00:00Z"),
+    ]))
+    (timeline, _) = run_command("ours.xml old.xml new.xml").stdout.cut_text("\n\n")
+    expect timeline == """
+      Timeline of HILL
+        2001-04-02T10:00:00Z to 2003-06-12T02:00:00Z
+          antenna   conflict   OLD [a0]
+          antenna   conflict   OLD, serial 0220 [a1, corrected]
+          receiver  gap
+          mount     known      PILLAR, height 5.0 [monument]
+        2003-06-12T02:00:00Z onward
+          antenna   known      OLD, serial 0220 [a1, corrected]
+          receiver  gap
+          mount     known      PILLAR, height 5.0 [monument]
+      """
+  })
+}
+
 test "an edition stands if it records a removal after the next one was prepared" with scenarios {
   with_tool(() => {
     trimble = receiver("r1", "TRIMBLE 5700")
