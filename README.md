@@ -17,6 +17,7 @@ That prints [this report](test/expected/report.txt).
 | `--jumps FILE` | The jumps to label. Repeat it to combine several lists. Without it, you get just the timelines and contradictions. |
 | `--within 24h` | How far apart a jump can be from a change, or from a neighbor's jump, and still coincide. |
 | `--radius-km 50` | How far apart neighbors can be. |
+| `--min-mm 3` | Leave out the jumps that are smaller than this, which is 0 or more. Without it, none is left out. |
 | `--json` | Print the findings as JSON, with the timelines and changes in UTC. |
 
 It exits with 0 after a report, even one that lists contradictions, with 2 for a bad option or file,
@@ -114,6 +115,15 @@ A label takes every jump into account, and comes with all the nearby changes and
 jumps at an unknown distance are cut short. They're taken by earliest start, with ties as given. The text
 names the first ten different stations, and ends with ` and N more` if there are other stations. In the
 JSON, `unplaced_jumps` holds the first ten jumps, and `unplaced_jump_count` counts them all.
+
+**Small jumps.** With `--min-mm MM`, a jump is left out if it gives at least one of `east_mm`, `north_mm` and
+`up_mm`, and each that it gives is less than MM, ignoring its sign. It gets no label and no entry of its own,
+but its row must still be valid. The heading becomes `Jumps: 2 (3 left out)`, and the JSON gets
+`left_out_jump_count` after `jumps`. Without `--jumps`, the option changes nothing.
+
+**A jump that's left out is still evidence for the others,** so those that stay are reported just as without
+the option. One that a neighbor shared is `shared`, however small the neighbor's jump, which is listed under
+it. Trimming the list by hand is different: it makes that neighbor seem to have stayed still.
 
 **Replaced editions,** if there are any, come after the contradictions, by station, earliest preparation and
 then file name. Under each are its *dropped* changes, in the order of the file. An installation or removal

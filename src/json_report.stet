@@ -79,13 +79,14 @@ data ChangeView {
 }
 
 pub fn write(stations: [Station], labeler: Labeler?, add: fn([u8]) fails io.Error) {
-  // Every jump is labeled and written, once for each time it's listed, in the order given.
+  // Every jump that stays is labeled and written, once for each time it's listed, in the order
+  // given.
   claim before write_jump(labeled, _) {
     labeler is some(given) and given.has_at(write_jump.calls.size, labeled)
   }
 
   claim if succeeds {
-    write_jump.calls.size == (labeler?.jumps.size else 0) and write_jump never failed
+    write_jump.calls.size == (labeler?.kept().size else 0) and write_jump never failed
   }
 
   add(`{"stations":[`)
@@ -96,13 +97,15 @@ pub fn write(stations: [Station], labeler: Labeler?, add: fn([u8]) fails io.Erro
 
   if labeler is some(given) {
     add(`],"jumps":[`)
-    for at, jump in given.jumps {
+    for at, jump in given.kept() {
       if at > 0 { add(",") }
       write_jump(given.label(jump), add)
     }
   }
 
-  add(`]}` + "\n")
+  add("]")
+  if labeler?.left_out_count() is some(count) { add(",\"left_out_jump_count\":{count}") }
+  add("}\n")
 }
 
 fn write_jump(labeled: LabeledJump, add: fn([u8]) fails io.Error) {

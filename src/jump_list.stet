@@ -6,7 +6,7 @@ import ./window { Window }
 
 pub type Millimeters = F64 where it.is_finite()
 
-// The displacement is only passed on to the report.
+// The displacement plays no part in any label.
 pub data Jump {
   station: Text,
   time: Text,  // as it was written
@@ -14,6 +14,16 @@ pub data Jump {
   east_mm: Millimeters? = none,
   north_mm: Millimeters? = none,
   up_mm: Millimeters? = none,
+}
+
+// In millimeters.
+pub type Threshold = F64 where it >= 0.0, "can't be negative"
+
+// A jump that gives no size might be of any size.
+pub fn Jump.is_smaller_than(self, min_mm: Threshold) -> Bool {
+  sizes = [@east_mm, @north_mm, @up_mm]
+  sizes.any(size => size is not none)
+    and not sizes.any(size => size is some(mm) and mm.abs() >= min_mm)
 }
 
 pub data BadList { line: Int, message: Text }

@@ -2,7 +2,7 @@
 part proofs/labels
 
 import ./changes { Change }
-import ./jump_list { Jump }
+import ./jump_list { Jump, Threshold }
 import ./network { Network, Proximity }
 
 pub type Tolerance = Duration where it >= 0s, "can't be negative"
@@ -191,17 +191,36 @@ pub type Labeler {
   pub readonly jumps: List<Jump>,
   by_time: List<Jump>,
   network: Network,
-  tolerance: Tolerance,  // how far apart two events can be and still count as coinciding
+  tolerance: Tolerance,             // how far apart two events can be and still count as coinciding
+  pub readonly min_mm: Threshold?,  // a smaller jump gets no label, but is evidence for the others
 }
   claim is_in_time_order(@by_time)
   claim every jump in @jumps { @by_time.has(jump) }
   claim every jump in @by_time { @jumps.has(jump) }
 
-pub fn Labeler.new(take jumps: List<Jump>, take network: Network, tolerance: Tolerance) -> Labeler {
+pub fn Labeler.new(
+  take jumps: List<Jump>,
+  take network: Network,
+  tolerance: Tolerance,
+  min_mm: Threshold? = none,
+) -> Labeler {
   claim identical(result.jumps, old jumps) and identical(result.network, old network)
-  claim result.tolerance == tolerance
+  claim result.tolerance == tolerance and identical(result.min_mm, min_mm)
 
-  Labeler { by_time: jumps.sorted_by(jump => jump.window.first), jumps, network, tolerance }
+  Labeler { by_time: jumps.sorted_by(jump => jump.window.first), jumps, network, tolerance, min_mm }
+}
+
+// Returns the jumps that get a label and an entry in the report.
+pub fn Labeler.kept(self) -> List<Jump> { @jumps.filter(jump => not @leaves_out(jump)) }
+
+fn Labeler.leaves_out(self, jump: Jump) -> Bool {
+  @min_mm is some(min_mm) and jump.is_smaller_than(min_mm)
+}
+
+// Returns none if there's no threshold.
+pub fn Labeler.left_out_count(self) -> Int? {
+  if @min_mm is none { return none }
+  @jumps.count(jump => @leaves_out(jump))
 }
 
 pub fn Labeler.label(self, jump: Jump) -> LabeledJump {
@@ -253,7 +272,9 @@ pub fn Labeler.label(self, jump: Jump) -> LabeledJump {
   LabeledJump { jump, label: label_for(evidence), evidence }
 }
 
-// It's the jump at this place in the list, with the label and the evidence that `label` gives it.
+// It's the jump at this place among those that stay, with the label and the evidence that `label`
+// gives it.
 pub spec fn Labeler.has_at(self, at: Int, labeled: LabeledJump) -> Bool {
-  0 <= at < @jumps.size and labeled.jump == @jumps[at] and identical(labeled, @label(@jumps[at]))
+  kept = @kept()
+  0 <= at < kept.size and labeled.jump == kept[at] and identical(labeled, @label(kept[at]))
 }

@@ -1,11 +1,11 @@
-// station-history [--jumps FILE]... [--json] LOG...
+// station-history [--jumps FILE]... [--min-mm MM] [--json] LOG...
 //
 // Reads the files, and prints the report. The other modules have the rules.
 import cli
 import io
 import system
 import ./json_report
-import ./jump_list { Jump }
+import ./jump_list { Jump, Threshold }
 import ./labels { Labeler, Tolerance }
 import ./network { Network, Radius }
 import ./station { Station }
@@ -18,13 +18,19 @@ data Options {
   jumps: List<cli.File>,     // a CSV list of jumps, with the columns station and time
   within: Tolerance = 24h,   // how far apart two events can be and still coincide
   radius_km: Radius = 50.0,  // how far apart neighbors can be
-  json: Bool,                // print JSON in place of text
+  // leave out jumps that are smaller than this in each direction that they give
+  min_mm: Threshold?,
+  json: Bool,  // print JSON in place of text
 }
 
 type LogFiles = List<cli.File> where it.size > 0, "name at least one log"
 
 Options is cli.Cli {
-  logs as "LOG", jumps as "--jumps FILE", within as "--within TIME", radius_km as "--radius-km KM"
+  logs as "LOG",
+  jumps as "--jumps FILE",
+  within as "--within TIME",
+  radius_km as "--radius-km KM",
+  min_mm as "--min-mm MM"
 }
 
 data BadInput { message: Text }
@@ -52,7 +58,8 @@ fn read_inputs(options: Options) -> Inputs {
   if options.jumps.is_empty() { return Inputs { stations, labeler: none } }
 
   jumps = options.jumps.flat_map(file => read_jumps(file))
-  labeler = Labeler.new(jumps, Network.new(stations, options.radius_km), options.within)
+  labeler =
+    Labeler.new(jumps, Network.new(stations, options.radius_km), options.within, options.min_mm)
   Inputs { stations, labeler }
 }
 

@@ -768,6 +768,187 @@ test "the JSON has replaced editions, at just the stations with any" with scenar
   })
 }
 
+// HILL and LAKE are neighbors, and only HILL's antenna has been swapped.
+fn with_sized_jumps(rows: [Text], scene: fn()) {
+  first = "<antenna id='a1'><model>TRM23903.00</model>{installed}"
+  swapped = """
+    {first}<removed>2003-06-12T12:00:00</removed></antenna>
+    <antenna id="a2"><model>TRM29659.00</model><installed>2003-06-12T12:00:00</installed></antenna>
+    """
+  with_tool(() => {
+    write_file("hill.xml", log_with_antennas("HILL", 36.1, swapped))
+    write_file("lake.xml", log_with_antennas("LAKE", 36.2, "{first}</antenna>"))
+    write_file("jumps.csv", "station,time,east_mm,north_mm,up_mm\n{rows.join("\n")}\n")
+    scene()
+  })
+}
+
+fn log_with_antennas(code: Str, latitude: F64, antennas: Str) -> Text {
+  """
+    <stationLog station="{code}" utcOffset="+09:00">
+    <position latitude="{latitude}" longitude="140.1"/>
+    <antennas>
+    {antennas}
+    </antennas>
+    <receivers>
+    <receiver id="r1"><model>TRIMBLE 5700</model>{installed}</receiver>
+    </receivers>
+    <mounts>
+    <mount id="m1"><model>pillar</model>{installed}</mount>
+    </mounts>
+    </stationLog>
+    """
+}
+
+// Returns what the options add to the report on the logs alone.
+fn jump_section(logs: Str, options: Str) -> Text {
+  run = run_command("{logs} --jumps jumps.csv {options}")
+  expect run.exit_code == 0 and run.stderr == ""
+  run.stdout.strip_prefix(run_command(logs).stdout + "\n") else panic("the timelines are the same")
+}
+
+test "--min-mm leaves out the small jumps, and counts them" with scenarios {
+  rows: List<Text> = [
+    "HILL,2002-05-01,0.4,-0.3,1.1",
+    "HILL,2003-06-12,1.2,-0.8,6.5",
+    "LAKE,2005-02-10,-1,0.5,2",
+    "HILL,2011-03-11,512,41,-98",
+    "LAKE,2011-03-11,574,55,-131",
+    "LAKE,2014-07-07,0,0,-1.6",
+  ]
+  with_sized_jumps(rows, () => {
+    expect jump_section("hill.xml lake.xml", "--min-mm 3") == """
+      Jumps: 3 (3 left out)
+        HILL 2003-06-12 (east 1.2 mm, north -0.8 mm, up 6.5 mm): maintenance
+          antenna removed 2003-06-12T12:00:00+09:00: TRM23903.00 [a1]
+          antenna installed 2003-06-12T12:00:00+09:00: TRM29659.00 [a2]
+          neighbors stayed still: LAKE
+        HILL 2011-03-11 (east 512 mm, north 41 mm, up -98 mm): shared
+          neighbor jumped: LAKE 2011-03-11 (east 574 mm, north 55 mm, up -131 mm)
+        LAKE 2011-03-11 (east 574 mm, north 55 mm, up -131 mm): shared
+          neighbor jumped: HILL 2011-03-11 (east 512 mm, north 41 mm, up -98 mm)
+
+      """
+  })
+}
+
+test "a jump stays if it reaches --min-mm in any direction, or gives no size" with scenarios {
+  rows: List<Text> = [
+    "LAKE,2010-01-01,2.9,2.9,-2.9",
+    "LAKE,2009-01-01,-3,0,0",
+    "LAKE,2008-01-01,0,3,0",
+    "LAKE,2007-01-01,,,-3",
+    "LAKE,2006-01-01,,,",
+    "LAKE,2005-01-01,,1,",
+    "LAKE,2004-01-01,0,0,0",
+  ]
+  with_sized_jumps(rows, () => {
+    expect jump_section("lake.xml", "--min-mm 3") == """
+      Jumps: 4 (3 left out)
+        LAKE 2009-01-01 (east -3 mm, north 0 mm, up 0 mm): unexplained
+          no neighbor is known to have been running
+        LAKE 2008-01-01 (east 0 mm, north 3 mm, up 0 mm): unexplained
+          no neighbor is known to have been running
+        LAKE 2007-01-01 (up -3 mm): unexplained
+          no neighbor is known to have been running
+        LAKE 2006-01-01: unexplained
+          no neighbor is known to have been running
+
+      """
+  })
+}
+
+test "the JSON counts the jumps that are left out, as often as they're listed" with scenarios {
+  with_sized_jumps([], () => {
+    write_file(
+      "a.csv",
+      """
+        station,time,up_mm
+        LAKE,2008-01-01,2.5
+        LAKE,2005-01-01,2.4
+        LAKE,2005-01-01,2.4
+        LAKE,2008-01-01,2.5
+        CAPE,2002-01-01,-1
+        """,
+    )
+    write_file("b.csv", "station,time\nLAKE,2004-01-01\n")
+    unexplained = `"label":"unexplained","changes":[],"neighbor_jumps":[],"unplaced_jumps":[],"unplaced_jump_count":0,"still_neighbors":[]`
+    expect run_command("lake.xml --jumps a.csv --jumps b.csv --min-mm 2.5 --json").stdout
+      == [
+        run_command("lake.xml --json").stdout.trim_suffix("}\n") + `,"jumps":[`,
+        `{"jump":{"station":"LAKE","time":"2008-01-01","up_mm":2.5},` + unexplained + "},",
+        `{"jump":{"station":"LAKE","time":"2008-01-01","up_mm":2.5},` + unexplained + "},",
+        `{"jump":{"station":"LAKE","time":"2004-01-01"},` + unexplained + "}",
+        `],"left_out_jump_count":3}` + "\n",
+      ].join("")
+  })
+}
+
+test "the last --min-mm counts, and the reports say so if none is left out" with scenarios {
+  with_sized_jumps(["LAKE,2004-01-01,0,0,0"], () => {
+    expect jump_section("lake.xml", "--min-mm 10 --min-mm 0") == """
+      Jumps: 1 (0 left out)
+        LAKE 2004-01-01 (east 0 mm, north 0 mm, up 0 mm): unexplained
+          no neighbor is known to have been running
+
+      """
+    output = run_command("lake.xml --jumps jumps.csv --min-mm 0 --json").stdout
+    expect output.ends_with(`}],"left_out_jump_count":0}` + "\n")
+  })
+}
+
+test "every jump can be left out" with scenarios {
+  with_sized_jumps(["HILL,2003-06-12,1.2,-0.8,6.5", "LAKE,2005-02-10,-1,0.5,2"], () => {
+    expect jump_section("hill.xml lake.xml", "--min-mm 10") == "Jumps: 0 (2 left out)\n"
+    output = run_command("hill.xml lake.xml --jumps jumps.csv --min-mm 10 --json").stdout
+    expect output.ends_with(`"jumps":[],"left_out_jump_count":2}` + "\n")
+  })
+}
+
+test "--min-mm changes nothing without a list of jumps" with scenarios {
+  with_sized_jumps([], () => {
+    arguments = each("lake.xml", "lake.xml --json")
+    expect run_command("{arguments} --min-mm 3") == run_command(arguments)
+  })
+}
+
+test "--min-mm has to be a number, 0 or more" with scenarios {
+  with_sized_jumps(["LAKE,2004-01-01,0,0,5"], () => {
+    value = each(" -1", " -0.001", " NaN", " inf", " 1e999", " 3mm", "=", "")
+    run = run_command("lake.xml{each(" --jumps jumps.csv", "")} --min-mm{value}")
+    expect run.exit_code == 2 and run.stdout == "" and run.stderr.contains("--min-mm")
+  })
+}
+
+test "a small jump's row still has to be valid" with scenarios {
+  with_sized_jumps(["LAKE,2004-01-01,0,0,5", "LAKE,2005-02-30,0,0,1"], () => {
+    expect run_command("lake.xml --jumps jumps.csv --min-mm 3")
+      == refused("jumps.csv:3: {window.not_a_time("2005-02-30")}")
+  })
+}
+
+test "a jump that's left out still keeps another from being dismissed as maintenance"
+    with scenarios {
+  (code, label, evidence) = each(
+    ("LAKE", "shared", "neighbor jumped: LAKE 2003-06-12 (up 2.9 mm)"),
+    (
+      "CAPE",
+      "possible_maintenance",
+      "jumped at an unknown distance: CAPE\n    neighbors stayed still: LAKE",
+    ),
+  )
+  with_sized_jumps(["HILL,2003-06-12,,,3.1", "{code},2003-06-12,,,2.9"], () => {
+    expect jump_section("hill.xml lake.xml", "--min-mm 3") == """
+      Jumps: 1 (1 left out)
+        HILL 2003-06-12 (up 3.1 mm): {label}
+          antenna removed 2003-06-12T12:00:00+09:00: TRM23903.00 [a1]
+          antenna installed 2003-06-12T12:00:00+09:00: TRM29659.00 [a2]
+          {evidence}
+
+      """
+  })
+}
+
 type Hours = Int where 0 <= it <= 30
 
 table Reach | km: Int {

@@ -11,13 +11,14 @@ import ./window { moment_text }
 import ./wording
 
 pub fn write(stations: [Station], labeler: Labeler?, add: fn([u8]) fails io.Error) {
-  // Every jump is labeled and written, once for each time it's listed, in the order given.
+  // Every jump that stays is labeled and written, once for each time it's listed, in the order
+  // given.
   claim before write_jump(labeled, _, _) {
     labeler is some(given) and given.has_at(write_jump.calls.size, labeled)
   }
 
   claim if succeeds {
-    write_jump.calls.size == (labeler?.jumps.size else 0) and write_jump never failed
+    write_jump.calls.size == (labeler?.kept().size else 0) and write_jump never failed
   }
 
   for station in stations { add(joined(timeline_lines(station))) }
@@ -26,8 +27,10 @@ pub fn write(stations: [Station], labeler: Labeler?, add: fn([u8]) fails io.Erro
 
   given = labeler else return
   offsets = Map.of(stations, station => (station.code, station.offset))
-  add("\nJumps: {given.jumps.size}\n")
-  for jump in given.jumps {
+  kept = given.kept()
+  left_out = given.left_out_count().map(count => " ({count} left out)") else ""
+  add("\nJumps: {kept.size}{left_out}\n")
+  for jump in kept {
     write_jump(given.label(jump), offsets.get(jump.station), add)
   }
 }
