@@ -6,7 +6,7 @@ import ./model
 import ./published { antenna, edition, receiver, tag }
 import ./samples { on }
 import ./window { Window }
-import ./world { Edits, Visits, When, World }
+import ./world { Edits, HalfMm, Sizes, Visits, When, World, mm_text }
 
 const hill: [u8] = embed "../examples/hill.xml"
 const lake: [u8] = embed "../examples/lake.xml"
@@ -1152,7 +1152,11 @@ fn replaced_lines(stations: [json.Node]) -> List<Text> {
   lines
 }
 
-fn jump_text(jump: json.Node) -> Text { "{jump.at("station").text()} {jump.at("time").text()}" }
+fn jump_text(jump: json.Node) -> Text {
+  sizes =
+    ["east", "north", "up"].filter_map(axis => " {axis} {(try jump.get("{axis}_mm")).float()} mm")
+  "{jump.at("station").text()} {jump.at("time").text()}{sizes.join("")}"
+}
 
 fn jump_lines(labeled: json.Node, stations: [json.Node]) -> List<Text> {
   var lines: List<Text> = ["{jump_text(labeled.at("jump"))}: {labeled.at("label").text()}"]
@@ -1192,19 +1196,59 @@ test "so does the text report on drawn editions" (visits: Visits, edits: Edits) 
   expect_same_reports(World.after(edits, visits))
 }
 
-fn expect_same_reports(drawn: World) {
+fn expect_same_reports(drawn: World, options: Str = "") {
   with_tool(() => {
-    arguments = drawn.write_files()
+    arguments: Text = "{drawn.write_files()} {options}".trim()
     report = json.parse(run_command("{arguments} --json").stdout)
     stations = report.at("stations").items().list()
     labeled = report.at("jumps").items().list()
 
     var expected = stations.flat_map(timeline_lines) + contradiction_lines(stations)
     expected.append(replaced_lines(stations))
-    expected.append(["", "Jumps: {labeled.size}"])
+    left_out =
+      report.root().get("left_out_jump_count").map(count => " ({count.int()} left out)") else ""
+    expected.append(["", "Jumps: {labeled.size}{left_out}"])
     for each in labeled { expected.append(jump_lines(each, stations)) }
     expect run_command(arguments).stdout.lines().map(evened) == expected.map(line => evened(line))
   })
+}
+
+type MinHalfMm = HalfMm where it >= 0
+
+// Each edit adds at most one jump.
+fn measured_world(edits: Edits, sizes: [Sizes; 12]) -> World {
+  var drawn = World.after(edits)
+  for at, edit jump in drawn.jumps { jump.sizes = sizes[at] }
+  drawn
+}
+
+test "the report on drawn sizes and a drawn --min-mm agrees with the model" (
+  edits: Edits,
+  sizes: [Sizes; 12],
+  least: MinHalfMm,
+  hours: Hours,
+) with scenarios {
+  drawn = measured_world(edits, sizes)
+  with_tool(() => {
+    run = run_command("{drawn.write_files()} --within {hours}h --min-mm {mm_text(least)} --json")
+    expect run.exit_code == 0 and run.stderr == ""
+    expect findings_in(run.stdout).sorted() == model.findings(drawn, hours, 50, least).sorted()
+
+    report = json.parse(run.stdout)
+    staying = drawn.jumps.filter(jump => not model.is_left_out(jump, least))
+    listed = report.at("jumps").items().map(each => each.at("jump"))
+    expect listed.map(jump => "{jump.at("station").text()} {jump.at("time").text()}")
+      == staying.map(jump => "{jump.site.code} {jump.when.written()}")
+    expect listed.size + report.at("left_out_jump_count").int() == drawn.jumps.size
+  })
+}
+
+test "with --min-mm, the text still says what the JSON does" (
+  edits: Edits,
+  sizes: [Sizes; 12],
+  least: MinHalfMm,
+) with scenarios {
+  expect_same_reports(measured_world(edits, sizes), "--min-mm {mm_text(least)}")
 }
 
 type Stranger = Int where 0 <= it <= 19

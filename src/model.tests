@@ -345,7 +345,18 @@ pub fn replaced_editions(world: World) -> List<Text> {
   found
 }
 
-pub fn findings(world: World, within_hours: Int, radius_km: Int) -> List<Text> {
+pub fn is_left_out(jump: Listed, min_half_mm: Int?) -> Bool {
+  limit = min_half_mm else return false
+  given = [jump.sizes.east, jump.sizes.north, jump.sizes.up].filter_map(size => size)
+  given.size >= 1 and given.all(size => -limit < size < limit)
+}
+
+pub fn findings(
+  world: World,
+  within_hours: Int,
+  radius_km: Int,
+  min_half_mm: Int? = none,
+) -> List<Text> {
   model = Model {
     histories: Site.all.map(site => history_of(site, converted(world))),
     jumps: world.jumps,
@@ -369,7 +380,7 @@ pub fn findings(world: World, within_hours: Int, radius_km: Int) -> List<Text> {
     }
   }
 
-  for at, jump in world.jumps {
+  for at, jump in world.jumps.filter(each => not is_left_out(each, min_half_mm)) {
     for finding in model.findings_on(jump) { found.push("jump {at}: {finding}") }
   }
 

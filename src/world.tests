@@ -39,7 +39,12 @@ pub data LogFile {
   said: List<Said> = [],
 }
 
-pub data Listed { site: Site, when: When, list: Int }
+pub type HalfMm = Int where -6 <= it <= 6
+
+// A jump's sizes, in half millimeters.
+pub data Sizes { east: HalfMm? = none, north: HalfMm? = none, up: HalfMm? = none }
+
+pub data Listed { site: Site, when: When, list: Int, sizes: Sizes = Sizes {} }
 pub data World { logs: List<LogFile>, jumps: List<Listed>, last_list: Int = 0 }
 
 pub type Edit =
@@ -162,8 +167,15 @@ pub fn World.write_files(self) -> Text {
 
 fn World.csv(self, list: Int) -> Text {
   listed = @jumps.filter(jump => jump.list == list)
-  "station,time\n" + listed.map(jump => "{jump.site.code},{jump.when.written()}\n").join("")
+  "station,time,east_mm,north_mm,up_mm\n" + listed.map(jump => jump.row()).join("")
 }
+
+fn Listed.row(self) -> Text {
+  cells = [@sizes.east, @sizes.north, @sizes.up].map(size => size.map(mm_text) else "")
+  "{@site.code},{@when.written()},{cells.join(",")}\n"
+}
+
+pub fn mm_text(size: HalfMm) -> Text { "{F64(size) / 2.0}" }
 
 fn LogFile.xml(self) -> Text {
   var text = "<stationLog station='{@site.code}' utcOffset='+0{@hours_east}:00'>\n"
