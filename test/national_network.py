@@ -61,8 +61,8 @@ for name, part in [("jumps.csv", jumps[:50_000]), ("more.csv", jumps[50_000:])]:
         listed.writelines(f"{code},{day(when)}\n" for code, when, _ in part)
 
 
-def run(*arguments):
-    command = [os.environ["PROGRAM"], "--jumps", "jumps.csv", "--jumps", "more.csv", *arguments]
+def run(*arguments, lists=("jumps.csv", "more.csv")):
+    command = [os.environ["PROGRAM"], *(f"--jumps={name}" for name in lists), *arguments]
     return subprocess.run(command, check=True, stdout=subprocess.PIPE, text=True).stdout
 
 
@@ -95,3 +95,16 @@ assert [line.split(":")[0] for line in headings_in(text)] == [
     f"  {code} {day(when)}" for code, when, _ in jumps
 ]
 assert len(text) < 300 * len(jumps), len(text)
+
+# Only one jump in 101 reaches --min-mm. Those keep their labels and all of their evidence.
+with open("sized.csv", "w") as listed:
+    listed.write("station,time,up_mm\n")
+    for at, (code, when, _) in enumerate(jumps):
+        listed.write(f"{code},{day(when)},{2.9 if at % 101 else -3}\n")
+
+trimmed = json.loads(run("--json", "--min-mm", "3", *files, lists=["sized.csv"]))
+assert trimmed["left_out_jump_count"] == len(jumps) - len(jumps[::101])
+for labeled in trimmed["jumps"]:
+    for jump in [labeled["jump"], *labeled["neighbor_jumps"]]:
+        del jump["up_mm"]
+assert trimmed["jumps"] == report["jumps"][::101]
