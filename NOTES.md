@@ -59,7 +59,7 @@
   jump's day, or at its instant.
 - A station is at an unknown distance if either has no log or no position, or if their logs give
   positions both inside and outside the radius. Distances are on a sphere.
-- If `--within`, `--radius-km` or `--min-mm` is repeated, the last one counts.
+- If `--within`, `--radius-km` or `--min-mm` is repeated, the last one counts, and only its value is checked.
 - A jump that's left out is still evidence, so `--min-mm` changes nothing about a jump that stays.
 
 ### GeodesyML

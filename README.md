@@ -17,7 +17,7 @@ That prints [this report](test/expected/report.txt).
 | `--jumps FILE` | The jumps to label. Repeat it to combine several lists. Without it, you get just the timelines and contradictions. |
 | `--within 24h` | How far apart a jump can be from a change, or from a neighbor's jump, and still coincide. |
 | `--radius-km 50` | How far apart neighbors can be. |
-| `--min-mm 3` | Leave out the jumps that are smaller than this, which is 0 or more. Without it, none is left out. |
+| `--min-mm 3` | Leave out the jumps that are smaller than this many millimeters (0 or more). Without it, none is left out. |
 | `--json` | Print the findings as JSON, with the timelines and changes in UTC. |
 
 It exits with 0 after a report, even one that lists contradictions, with 2 for a bad option or file,
@@ -185,10 +185,13 @@ don't say that it always does.
   between two positions is only tested.
 
 **Jumps**
-- Each report, unless its output fails, labels every jump and passes it on to be written, once for each
-  time it's listed, in the order given. What's then written for a jump is only tested.
-- Every jump gets exactly the label that the table above gives it. So it's never `maintenance` if a
-  coinciding jump is at any other station that isn't known to be far away.
+- A jump stays exactly when it reaches `--min-mm` in some direction, or gives no size. Without the option,
+  or at 0, all of them stay. Those that stay and the count of those left out add up to the jumps in the
+  lists. Printing the counts is only tested.
+- Each report, unless its output fails, labels every jump that stays and passes it on to be written, once for
+  each time it's listed, in the order given. What's then written for a jump is only tested.
+- Each of those gets exactly the label that the table above gives it. So it's never `maintenance` if a
+  coinciding jump, even one that's left out, is at any other station that isn't known to be far away.
 - An `unexplained` jump has all its equipment `known` for its whole day or instant, and for the
   tolerance on either side.
 - Whatever its label, its evidence has every nearby change, every coinciding jump at a neighbor or an
@@ -202,11 +205,12 @@ don't say that it always does.
 - The order of the stations, records, contradictions, replaced editions, dropped changes and evidence, that
   no contradiction, edition or piece of evidence is given twice, and which positions are quoted when logs
   disagree.
-- What both reports say. On drawn logs, editions, corrections, positions and jumps, the JSON is compared
-  with a [slow model](src/model.tests), and the text with the JSON. The findings on drawn editions are also
-  compared with those on the same entries in our own XML.
+- What both reports say. On drawn logs, editions, corrections, positions, jumps and thresholds, the JSON is
+  compared with a [slow model](src/model.tests), and the text with the JSON. The findings on drawn editions are
+  also compared with those on the same entries in our own XML.
 
-A script also runs a network of 1,300 stations, and looks for each of its jumps in both reports. Another
-runs an archive of 13,000 editions, and a third checks that a report is printed as it's worked out.
+A script also runs a network of 1,300 stations, and looks for each of its jumps in both reports, and for
+those that stay with `--min-mm`. Another runs an archive of 13,000 editions, and a third checks that a report
+is printed as it's worked out.
 The tests use made-up logs, and no real ones.
 **Only made-up GeodesyML was tried,** and none from a publisher.

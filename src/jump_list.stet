@@ -19,8 +19,22 @@ pub data Jump {
 // In millimeters.
 pub type Threshold = F64 where it >= 0.0, "can't be negative"
 
+spec fn reaches(size: Millimeters?, min_mm: Threshold) -> Bool {
+  size is some(mm) and (mm >= min_mm or mm <= -min_mm)
+}
+
+// It reaches the threshold in some direction, or gives no size.
+pub spec fn Jump.may_matter(self, min_mm: Threshold) -> Bool {
+  reaches(@east_mm, min_mm)
+    or reaches(@north_mm, min_mm)
+    or reaches(@up_mm, min_mm)
+    or (@east_mm is none and @north_mm is none and @up_mm is none)
+}
+
 // A jump that gives no size might be of any size.
 pub fn Jump.is_smaller_than(self, min_mm: Threshold) -> Bool {
+  claim result == not @may_matter(min_mm)
+
   sizes = [@east_mm, @north_mm, @up_mm]
   sizes.any(size => size is not none)
     and not sizes.any(size => size is some(mm) and mm.abs() >= min_mm)

@@ -191,8 +191,8 @@ pub type Labeler {
   pub readonly jumps: List<Jump>,
   by_time: List<Jump>,
   network: Network,
-  tolerance: Tolerance,             // how far apart two events can be and still count as coinciding
-  pub readonly min_mm: Threshold?,  // a smaller jump gets no label, but is evidence for the others
+  tolerance: Tolerance,  // how far apart two events can be and still count as coinciding
+  min_mm: Threshold?,    // a smaller jump gets no label, but is evidence for the others
 }
   claim is_in_time_order(@by_time)
   claim every jump in @jumps { @by_time.has(jump) }
@@ -210,8 +210,20 @@ pub fn Labeler.new(
   Labeler { by_time: jumps.sorted_by(jump => jump.window.first), jumps, network, tolerance, min_mm }
 }
 
+spec fn must_stay(jump: Jump, min_mm: Threshold?) -> Bool {
+  if min_mm is some(threshold) { jump.may_matter(threshold) } else { true }
+}
+
 // Returns the jumps that get a label and an entry in the report.
-pub fn Labeler.kept(self) -> List<Jump> { @jumps.filter(jump => not @leaves_out(jump)) }
+pub fn Labeler.kept(self) -> List<Jump> {
+  // Those that must stay do, once for each time they're listed, in the order given, and no others.
+  claim identical(result, @jumps.filter(jump => must_stay(jump, @min_mm)))
+
+  // Nothing is lost unless a threshold above 0 was asked for.
+  claim if @min_mm is none or @min_mm == 0.0 { identical(result, @jumps) }
+
+  @jumps.filter(jump => not @leaves_out(jump))
+}
 
 fn Labeler.leaves_out(self, jump: Jump) -> Bool {
   @min_mm is some(min_mm) and jump.is_smaller_than(min_mm)
@@ -219,6 +231,11 @@ fn Labeler.leaves_out(self, jump: Jump) -> Bool {
 
 // Returns none if there's no threshold.
 pub fn Labeler.left_out_count(self) -> Int? {
+  claim (result is none) == (@min_mm is none)
+
+  // Every jump either stays or is counted.
+  claim @kept().size + (result else 0) == @jumps.size
+
   if @min_mm is none { return none }
   @jumps.count(jump => @leaves_out(jump))
 }
