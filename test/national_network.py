@@ -4,6 +4,7 @@
 import json
 import os
 import subprocess
+from concurrent.futures import ThreadPoolExecutor
 from datetime import date, timedelta
 
 ROWS, COLUMNS = 52, 25
@@ -66,7 +67,10 @@ def run(*arguments, lists=("jumps.csv", "more.csv")):
     return subprocess.run(command, check=True, stdout=subprocess.PIPE, text=True).stdout
 
 
-report = json.loads(run("--json", *files))
+# These run side by side, to keep the script under a minute.
+with ThreadPoolExecutor() as pool:
+    text_run, four_log_run = pool.submit(run, *files), pool.submit(run, *files[:4])
+    report = json.loads(run("--json", *files))
 
 assert len(report["stations"]) == ROWS * COLUMNS
 for station in report["stations"]:
@@ -85,12 +89,12 @@ def headings_in(text):
     return [line for line in listed.splitlines() if not line.startswith("    ")]
 
 
-assert headings_in(run(*files)) == [
+assert headings_in(text_run.result()) == [
     f"  {each['jump']['station']} {each['jump']['time']}: {each['label']}" for each in report["jumps"]
 ]
 
 # With four logs, nearly every jump is at an unknown distance. Each is reported, in a few lines.
-text = run(*files[:4])
+text = four_log_run.result()
 assert [line.split(":")[0] for line in headings_in(text)] == [
     f"  {code} {day(when)}" for code, when, _ in jumps
 ]
