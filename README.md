@@ -139,11 +139,14 @@ contradictions, and alter no label. In the JSON, a station with a replaced editi
 ## What's proved, and what's tested
 Apart from dates, the proofs start from the logs and jumps once they're read. They stop at the findings,
 before those are put in words or JSON. They hold for every input on which the program finishes, and
-don't say that it always does.
+don't say that it always does. They take each log's dates and position at its word, even if mistyped.
+
+Below, an *original* is an entry that isn't in a correction. A *record* is a version of an entry that still
+stands once the editions and corrections are applied.
 
 **Dates**
 - A date with no time is read as every moment of its local day. Two events count as coinciding exactly
-  when some reading of their dates brings them within the tolerance.
+  when some reading of their dates brings them within the tolerance that `--within` sets.
 
 **Editions**
 - One edition replaces another exactly as described above, so never if it may have been prepared before
@@ -152,13 +155,16 @@ don't say that it always does.
 - In whatever order the logs come, a station's records and positions come from just its standing logs, by
   the same rules for both forms. That an edition is read as the same entries as our own XML is only tested.
 - Every replaced edition is listed, and no other, with exactly those of its changes that no standing edition
-  matches. So each of its installations and removals is either matched or listed as dropped.
+  matches. So each of its installations and removals is either matched or listed as dropped. A match goes by
+  kind, action and time, so a model, serial number or position that a new edition alters isn't listed.
 
 **Corrections**
 - A correction replaces another of its entry exactly when it was issued later, however their dates are
-  read. One that's left replaces each original, with just the limit above.
-- So if an original has a removal, and no correction surely came after that, the entry is still on record
-  as removed, unless a correction withdraws it. Any record that has it still there is disputed.
+  read. The latest corrections replace the original, apart from the limit on removals above.
+- If an original has a removal, and no correction was surely issued after it, the entry still has a removal,
+  unless a correction withdraws it. That may be a correction's removal, at another date. A record of the entry
+  with no removal is then disputed. **A removal that only a correction gives has no such protection:** a later
+  correction that omits it erases it.
 - In whatever order the logs come, a station's records are just what its standing logs say that hasn't
   been replaced or withdrawn. A record is disputed exactly when a different version stands too, or it has no
   original. An undisputed entry counts once, however often it's repeated.
@@ -173,16 +179,15 @@ don't say that it always does.
   dates are read. Otherwise it's `uncertain`, as for a plain swap on one date.
 
 **Contradictions**
-- Every contradiction of the six kinds above is listed, and none is made up. For a lack of time,
-  that covers an entry that can't avoid the time that the others must fill. Finding two that need the
-  same free moment is only tested, as is that a log with no contradiction can all be true.
-- Each record is either in some period or listed as backwards. Each `conflict` comes from a dispute,
-  an overlap or a lack of time that's listed.
+- Every contradiction of the six kinds above is listed, and none is made up. One case is only tested: two
+  entries that would each fit between the others, but can't both. So it's also only tested that, when no
+  contradiction is listed, all the entries can be true together.
+- Each record is either in some period, or listed as not removed after it's installed. Each `conflict` on a
+  timeline has its cause among the listed contradictions.
 
 **Neighbors**
 - Two stations are neighbors exactly when all the positions in their standing logs are within the radius
-  of each other, and far apart when all are beyond it. One with no log or no position is neither. The distance
-  between two positions is only tested.
+  of each other, and far apart when all are beyond it. One with no log or no position is neither.
 
 **Jumps**
 - A jump stays exactly when it reaches `--min-mm` in some direction, or gives no size. Without the option,
@@ -197,14 +202,19 @@ don't say that it always does.
 - Whatever its label, its evidence has every nearby change, every coinciding jump at a neighbor or an
   unknown distance, and every neighbor that was running and stayed still, and no others. Cutting that to
   ten and a count comes after the label, and is only tested.
+- A neighbor counts as *running* exactly when one undisputed antenna and one undisputed receiver were surely
+  there for the jump's whole day, or at its instant. So one that swapped either during that day doesn't count.
+  It *stayed still* if your lists have no coinciding jump for it, so they need to be complete.
 
 **Only tested** are:
 - Reading both forms of XML, the CSV, offsets and times of day, including GeodesyML's midnight, and passing
   on the files and options.
-- Distances, which are compared with another formula to within a meter.
-- The order of the stations, records, contradictions, replaced editions, dropped changes and evidence, that
-  no contradiction, edition or piece of evidence is given twice, and which positions are quoted when logs
-  disagree.
+- Distances. They're on a sphere, and agree to a meter with another formula for one. On the real Earth, 50 km
+  can be up to 300 m off.
+- The order of the stations, records, contradictions, replaced editions, dropped changes and evidence.
+- That no contradiction or replaced edition is listed twice, and that evidence isn't repeated. A neighbor's
+  jump that you list twice does appear twice.
+- Which positions are quoted when logs disagree.
 - What both reports say. On drawn logs, editions, corrections, positions, jumps and thresholds, the JSON is
   compared with a [slow model](src/model.tests), and the text with the JSON. The findings on drawn editions are
   also compared with those on the same entries in our own XML.
