@@ -50,3 +50,50 @@ A correction that follows its id to another piece does as README.md says, which 
 - `--min-mm x --min-mm 3` is accepted, as NOTES.md says.
 - Two things that NOTES.md calls ignored can be refused: an `xsi:` attribute in our own XML if its prefix isn't
   declared, and a DOCTYPE that holds a processing instruction with an apostrophe in it.
+
+## 2027-01-08, a second look, at 8f7e6ff
+**No bug found.** This looked where the review above didn't, and everything was run on the built program.
+
+### What was tried
+- **Whole reports:** about 4,000 drawn networks of up to 40 stations and 200 jumps, against a separate model
+  written for this review. They mixed editions, our own logs, corrections, odd offsets, fractions of a second,
+  years from 1 to 9999, the date line, the pole and shuffled files. Every line of the text agreed, in order.
+  Contradictions were only counted, and one draw with an entry that's left no time was skipped.
+- **Times:** 20,000 with typos, against a separate parser. The only ones that it read differently, apart from
+  the year 0, had offsets such as `+09` and `+0900`, which the program accepts and reads rightly (but see 12).
+- **Options:** about 50 odd values and forms, mostly of `--within` and `--radius-km`. Each worked or was refused.
+- **How it's run:** through a link, with no environment, with closed streams, into a nonblocking pipe, with 32
+  descriptors, 40 at once, stopped by signals, on Shift JIS file names, and on a log replaced while it's read.
+- **Size:** 1.3 million jumps at `--min-mm 3` took 7 s. Five days on which all of 1,300 stations jumped took 5 s,
+  and 44 s at `--radius-km 2000`, for 1.6 GB of text. A 300 MB edition took 10 s, and 5,000 corrections 0.1 s.
+
+### For the owner to decide
+These add to the eight above, with the same A and its neighbors. None breaks a stated rule. The worst come first.
+
+9. **A correction to a monument hides its rebuilding.** A correction of 2005 restates the mount `monument`. An
+   edition of 2011 gives a new monument, installed on 2010-05-05. The old one is shown as `known` throughout, and
+   the jump is `unexplained`, with no contradiction. Without the correction, it's `maintenance`. This is the limit
+   on ids that the owner settled, but README.md says to check "when an edition changes its ids", and a monument's
+   id is always `monument`. Should README.md name this case?
+10. **An old edition vouches for all later time.** If A's only edition was prepared in 2000, its jump of 2010 is
+    `unexplained`, though that log couldn't have recorded the swap. A neighbor whose only edition is from 2000
+    counts as running in 2010, and is enough for `maintenance`. Neither report gives a standing edition's date.
+11. **A correction whose `issued` is mistyped into the future can't be corrected.** One that says 2105 and gives no
+    removal erases the original's removal of 2010-05-05, and replaces a right correction of 2020. The jump is
+    `unexplained`, with no contradiction. It's like 2, but here nothing is listed as dropped.
+12. **A range with a dash is read as an offset.** In a log at +09:00, `2010-05-05T14:30-15:30`, meant as an hour's
+    work, is the instant 15:00 on May 6. `2010-05-05-07`, meant as May 5 to 7, is May 5 at -07:00, so a jump at
+    `2010-05-07T12:00Z` is `unexplained`. Should offsets that no place has, or those without minutes, be refused?
+13. **A neighbor's jump can go missing unseen, and leave `maintenance`.** With a ditto mark in an ignored column,
+    the rows `A,2010-05-05,"` and `B,2010-05-05,"` are one valid CSV row. B's jump is in neither the report nor
+    its count, and B "stayed still". So does a neighbor with no row in any list, as when its list is forgotten.
+14. **Japanese midnight that's been converted to UTC is an instant.** With the swap written in GeodesyML as
+    `2010-05-05T00:00+09:00`, a jump on 2010-05-06 is `maintenance`. Written as `2010-05-04T15:00Z`, the jump is
+    `unexplained`. NOTES.md says so, but a publisher that converts its dates would lose every whole day.
+
+### Too small to count
+- One station is slow or large only far beyond a real log. 10,000 entries with as many jumps took 43 s. 365 editions
+  with one `datePrepared` and new ids in each took 7 s and 3.3 GB, to list all their overlaps.
+- Under `ulimit -f 100`, the first call to Go panics, and says that too many files are open. At 1000 it runs.
+- In a log whose lines end in CR alone, every entry is said to be on line 1.
+- A time in the year 10000 at the station's offset, such as the end of `9999-12-31+09:00`, is shown in UTC.
