@@ -949,6 +949,52 @@ test "a jump that's left out still keeps another from being dismissed as mainten
   })
 }
 
+const in_2000 = "<installed>2000-01-01T12:00</installed>"
+
+// With `swapped`, the antenna was changed at that time, on lines 4 and 5.
+fn small_log(code: Str, latitude: Str, swapped: Str? = none) -> Text {
+  removal = swapped.map(when => "<removed>{when}</removed>") else ""
+  successor = swapped.map(
+    when => "<antenna id='a2'><model>NEW</model><installed>{when}</installed></antenna>"
+  )
+  """
+    <stationLog station="{code}" utcOffset="+09:00">
+    <position latitude="{latitude}" longitude="140.0"/>
+    <antennas>
+    <antenna id="a1"><model>OLD</model>{in_2000}{removal}</antenna>
+    {successor else ""}
+    </antennas>
+    <receivers><receiver id="r1"><model>RX</model>{in_2000}</receiver></receivers>
+    <mounts><mount id="m1"><model>PILLAR</model>{in_2000}</mount></mounts>
+    </stationLog>
+    """
+}
+
+// A swapped its antenna on 2010-05-05, and B is 11 km away.
+fn with_a_and_b(list: Str, scene: fn()) {
+  with_tool(() => {
+    write_file("a.xml", small_log("A", "36.0", swapped: "2010-05-05"))
+    write_file("b.xml", small_log("B", "36.1"))
+    write_file("jumps.csv", list)
+    scene()
+  })
+}
+
+test "a list is refused if its ditto marks would swallow a row" with scenarios {
+  list = """
+    station,time,note
+    A,2008-02-01,checked by eye
+    A,2010-05-05,"
+    B,2010-05-05,"
+
+    """
+  with_a_and_b(list, () => {
+    expect run_command("a.xml b.xml --jumps jumps.csv") == refused(
+      "jumps.csv:3: a cell holds both a line break and a comma, so a quote may have swallowed a row"
+    )
+  })
+}
+
 type Hours = Int where 0 <= it <= 30
 
 table Reach | km: Int {
