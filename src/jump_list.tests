@@ -96,3 +96,37 @@ test "ignored columns change nothing, and a column that's read can't be repeated
   heading = each("{repeated.heading}", " {repeated.heading.upper_ascii()}\u{3000}")
   expect refusal(list_with(more + [(heading, place)])) == "1: two columns have the same name"
 }
+
+// Notes as they're written in a list. Only a ditto mark leaves a quote open.
+table Note | written: Str {
+  plain    | "seen"
+  empty    | ""
+  quote    | `""""`
+  comma    | `"clear, large"`
+  broken   | "\"seen twice\r\nby eye\n\""
+  ditto    | `"`
+}
+
+data Noted { left: Note, right: Note }
+
+test "each row gives its own jump or the list is refused, wherever its ditto marks are" (
+  rows: List<Noted>,
+) {
+  header = each("left,station,time,right", "station,time,right", "left,station,time")
+  end = each("\n", "\r\n")
+  var list = header + end, codes = List<Text>(), has_ditto = false
+  for at, row in rows {
+    left = if header.contains("left") { "{row.left.written}," } else { "" }
+    right = if header.contains("right") { ",{row.right.written}" } else { "" }
+    list.add("{left}S{at},2011-03-11{right}{end}")
+    codes.push("S{at}")
+    if left == `",` or right == `,"` { has_ditto = true }
+  }
+
+  jumps = parse(list) catch _ {
+    expect has_ditto
+    return
+  }
+
+  expect jumps.map(jump => jump.station) == codes
+}
