@@ -23,6 +23,7 @@
 12. A station gets the same timeline and labels from its standing editions as from the same entries in our
     own XML, whatever order the files come in.
 13. The jumps that stay and those counted as left out add up to the jumps in the lists.
+14. No row of a jump list is ever taken as part of another row's cell.
 
 ## Other rules
 - A date is a day at the offset that its log states. In the jump list it's a day in UTC, unless it
@@ -32,6 +33,7 @@
 - Any jump at a neighbor counts as shared, whatever its size or direction, and even if both stations
   were serviced.
 - The jump list is taken to be complete. A neighbor that was running and has no jump in it stayed still.
+- The rule on a line break and a comma covers the header's cells too, and a lone CR is a line break.
 - One unreadable or malformed file stops the run, with no report. It might have held a correction.
 - In a log, comments, processing instructions, a DOCTYPE, elements' prefixes, and `xmlns`, `xml:` and
   `xsi:` attributes are ignored.

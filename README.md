@@ -84,6 +84,9 @@ and `up_mm`. None of those five may be repeated, even in another case or with sp
 columns are ignored, and may share a name. Give the logs of all its stations, since those say where
 they are.
 
+A list is refused, at the line where the row starts, if any cell holds both a line break and a comma. That's
+what two ditto marks (`"`) make of the rows between them. A quoted cell may hold either one alone.
+
 **A time** is a date (`2011-03-11`), which means any time in that day, or an instant
 (`2011-03-11T14:46:18`, or `2011-03-11T14:46`). Either may end in `Z` or an offset. Otherwise it's at the
 log's `utcOffset`, or in UTC in the jump list.

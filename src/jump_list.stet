@@ -53,7 +53,8 @@ const read_columns: List<Text> = ["station", "time", "east_mm", "north_mm", "up_
 // `csv.named_reader` would refuse any repeated name, even that of a column that's ignored.
 fn read_rows(text: Str) -> List<Jump> {
   var reader = csv.reader(text, ',')
-  names = if reader.next() { reader.row.map(name => unicode.trim(name).lower_ascii()) } else { [] }
+  header = if next_row(edit reader) { reader.row } else { [] }
+  names = header.map(name => unicode.trim(name).lower_ascii())
   if read_columns.any(column => names.count(name => name == column) > 1) {
     fail csv.ParseError { line: reader.line, kind: :duplicate_column }
   }
@@ -63,7 +64,7 @@ fn read_rows(text: Str) -> List<Jump> {
   }
 
   var jumps = List<Jump>()
-  while reader.next() {
+  while next_row(edit reader) {
     if reader.row.size != names.size {
       fail csv.ParseError { line: reader.line, kind: :wrong_cell_count }
     }
@@ -72,6 +73,22 @@ fn read_rows(text: Str) -> List<Jump> {
   }
 
   jumps
+}
+
+const line_breaks = ascii_set("\r\n")
+
+// Two ditto marks are valid CSV, and quote all that's between them. If that includes a row, the
+// cell has that row's comma and a line break.
+fn next_row(edit reader: csv.Reader) -> Bool {
+  if not reader.next() { return false }
+  if reader.row.any(cell => cell.has(',') and cell.find_in(line_breaks) is not none) {
+    fail BadList {
+      line: reader.line,
+      message: "a cell holds both a line break and a comma, so a quote may have swallowed a row",
+    }
+  }
+
+  true
 }
 
 data Row { names: [Text], cells: [Text], line: Int }

@@ -73,7 +73,8 @@ table Ignored | heading: Str {
   almost      | "up_mm2"
   empty       | ""
   space       | " "
-  broken      | "\"a,\nb\""
+  comma       | "\"a,b\""
+  broken      | "\"a\nb\""
 }
 
 type Place = Int where 0 <= it <= 9
@@ -129,4 +130,15 @@ test "each row gives its own jump or the list is refused, wherever its ditto mar
   }
 
   expect jumps.map(jump => jump.station) == codes
+}
+
+test "any cell with both a line break and a comma is refused, at the line where its row starts" {
+  cell = each("a,\nb", "\n,", ",\r\n", "a\rb,")
+  (list, line) = each(
+    ("station,time,\"{cell}\"\nA,2011-03-11,", 1),
+    ("\n\"{cell}\",station,time", 2),
+    ("station,time\n\"A{cell}\",2011-03-11", 2),
+    ("station,time,x,y\nA,2011-03-11,\"a\nb\",\nA,2011-03-11,\"a\nb\",\"{cell}\"", 4),
+  )
+  expect refusal(list).starts_with("{line}: a cell holds both a line break and a comma")
 }
