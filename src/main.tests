@@ -995,6 +995,43 @@ test "a list is refused if its ditto marks would swallow a row" with scenarios {
   })
 }
 
+const since_2000 = "2000-01-01T12:00Z"
+
+// `antennas` start at line 6.
+fn small_edition(
+  code: Str,
+  pos: Str,
+  antennas: [Text] = [antenna("a1", "OLD", since_2000)],
+) -> Text {
+  monument = tag("monumentDescription", "PILLAR") + tag("dateInstalled", since_2000)
+  edition("2020-01-01", antennas + [receiver("r1", "RX", since_2000)], monument, pos, code)
+}
+
+test "a placeholder position leaves a station at an unknown distance" with scenarios {
+  with_a_and_b("station,time\nA,2010-05-05\nB,2010-05-05\n", () => {
+    write_file("b.xml", small_edition("B", "0 0 0"))
+    write_file("c.xml", small_edition("C", "36.2 140.0"))
+    write_file(
+      "c-ours.xml",
+      `<stationLog station="C" utcOffset="Z"><position latitude="0.0" longitude="-0.0"/></stationLog>`,
+    )
+    logs = "a.xml b.xml c.xml c-ours.xml"
+    expect jump_section(logs, "") == """
+      Jumps: 2
+        A 2010-05-05: possible_maintenance
+          antenna removed 2010-05-05+09:00: OLD [a1]
+          antenna installed 2010-05-05+09:00: NEW [a2]
+          jumped at an unknown distance: B
+          neighbors stayed still: C
+        B 2010-05-05: unexplained
+          jumped at an unknown distance: A
+          no neighbor is known to have been running
+
+      """
+    expect run_command(logs).stdout.ends_with("\nContradictions: 0\n")
+  })
+}
+
 type Hours = Int where 0 <= it <= 30
 
 table Reach | km: Int {
