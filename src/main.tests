@@ -1172,6 +1172,27 @@ test "the report on drawn editions agrees with the model, and with the same entr
   })
 }
 
+table Zero | written: Text {
+  plain    | "0"
+  decimal  | "0.000"
+  negative | "-0.0"
+  exponent | "+0e3"
+}
+
+test "a position of 0, 0 gives the same report as no position, in drawn logs of either form" (
+  visits: Visits,
+  edits: Edits,
+  latitude: Zero,
+  longitude: Zero,
+) with scenarios {
+  drawn = World.after(edits, visits)
+  with_tool(() => {
+    without = run_command(drawn.write_files())
+    expect without.exit_code == 0
+    expect run_command(drawn.write_files((latitude.written, longitude.written))) == without
+  })
+}
+
 const punctuation = ascii_set(":,()")
 
 // Evens out a line's spaces and punctuation, and puts each time or day as its first moment in UTC.

@@ -2,7 +2,10 @@
 
 pub type Latitude = F64 where -90.0 <= it <= 90.0
 pub type Longitude = F64 where -180.0 <= it <= 180.0
+
+// Logs write 0, 0 as a placeholder, and a station that was put there would seem far from the rest.
 pub data Position { latitude: Latitude, longitude: Longitude }
+  where latitude != 0.0 or longitude != 0.0
 
 const earth_radius_km = 6371.0
 

@@ -147,8 +147,9 @@ pub fn When.written(self) -> Text {
 // A correction's file can come before or after its original's, by name and on the command line.
 pub fn file_name(at: Int) -> Text { "{(at * 7 + 5) % 23}.xml" }
 
-// Writes the world's files, and returns the arguments that name them.
-pub fn World.write_files(self) -> Text {
+// Writes the world's files, and returns the arguments that name them. With `placeholder`, a log
+// that has no position gives that latitude and longitude.
+pub fn World.write_files(self, placeholder: (Text, Text)? = none) -> Text {
   var options = List<Text>()
   for list in 0..=@last_list {
     write_file("{list}.csv", @csv(list))
@@ -158,7 +159,10 @@ pub fn World.write_files(self) -> Text {
   var arguments = options.join(" ")
   for at, log in @logs {
     name = file_name(at)
-    write_file(name, log.prepared.map(when => log.geodesy_ml(when)) else log.xml())
+    write_file(
+      name,
+      log.prepared.map(when => log.geodesy_ml(when, placeholder)) else log.xml(placeholder),
+    )
     arguments = if at % 2 == 0 { "{arguments} {name}" } else { "{name} {arguments}" }
   }
 
@@ -177,10 +181,13 @@ fn Listed.row(self) -> Text {
 
 pub fn mm_text(size: HalfMm) -> Text { "{F64(size) / 2.0}" }
 
-fn LogFile.xml(self) -> Text {
+fn LogFile.xml(self, placeholder: (Text, Text)?) -> Text {
   var text = "<stationLog station='{@site.code}' utcOffset='+0{@hours_east}:00'>\n"
   if @step is some(step) {
     text.add("<position latitude='36' longitude='{140.0 + 0.3 * F64(step)}'/>\n")
+  } else if placeholder is some((latitude, longitude)) {
+    // This gets no line of its own, since reports give the entries' lines.
+    text.add("<position latitude='{latitude}' longitude='{longitude}'/>")
   }
 
   for kind in Kind.all {
@@ -205,7 +212,7 @@ fn Stay.xml(self) -> Text {
   "<model>M</model><installed>{installed}</installed><removed>{removed}</removed>"
 }
 
-fn LogFile.geodesy_ml(self, prepared: When) -> Text {
+fn LogFile.geodesy_ml(self, prepared: When, placeholder: (Text, Text)?) -> Text {
   offset = "+0{@hours_east}:00"
   var monument = "", entries = List<Text>()
   for each in @said {
@@ -219,6 +226,8 @@ fn LogFile.geodesy_ml(self, prepared: When) -> Text {
     }
   }
 
-  pos = @step.map(step => "36 {140.0 + 0.3 * F64(step)}") else ""
+  pos = @step.map(step => "36 {140.0 + 0.3 * F64(step)}")
+    else placeholder.map(((latitude, longitude)) => "{latitude} {longitude}")
+    else ""
   published.edition(prepared.written() + offset, entries, monument, pos, @site.code)
 }
