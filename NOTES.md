@@ -24,6 +24,7 @@
     own XML, whatever order the files come in.
 13. The jumps that stay and those counted as left out add up to the jumps in the lists.
 14. No row of a jump list is ever taken as part of another row's cell.
+15. A position of 0, 0 gives the same report as no position.
 
 ## Other rules
 - A date is a day at the offset that its log states. In the jump list it's a day in UTC, unless it

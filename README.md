@@ -79,6 +79,11 @@ another piece.** It then replaces that piece, with no warning beyond any gap or 
 standing log has the id any more, the correction is listed as having no original. So check your corrections
 when an edition changes its ids.
 
+**A position** whose latitude and longitude are both exactly zero is a placeholder. In either form of log, it
+counts as no position given, so it contradicts no other. A single zero is still a position. There's a limit:
+**any other wrong position is taken at its word, and so is a distant station's log with the same code.**
+Either can make a neighbor seem far away, and a jump that it shared seem to be `maintenance`.
+
 **The jump list** is CSV with the columns `station` and `time`, and optionally `east_mm`, `north_mm`
 and `up_mm`. None of those five may be repeated, even in another case or with spaces around it. Other
 columns are ignored, and may share a name. Give the logs of all its stations, since those say where

@@ -50,19 +50,17 @@ fn read_position(site_log: Element) -> Position? {
   approximate = try only_child(location, "approximatePositionITRF")
   point = try only_child(try only_child(approximate, "geodeticPosition"), "Point")
   pos = try filled_child(point, "pos")
-  position_in(value_of(pos)) else fail malformed(
+  (latitude, longitude) = degrees_in(value_of(pos)) else fail malformed(
     pos,
     "<pos> must be a latitude from -90 to 90, a longitude from -180 to 180 and an optional height",
   )
+  Position.given(latitude, longitude)
 }
 
-fn position_in(text: Str) -> Position? {
+fn degrees_in(text: Str) -> (Latitude, Longitude)? {
   numbers = text.words().map(word => word.to_float())
   if numbers is not ([_, _] | [_, _, some(_)]) { return none }
-  Position {
-    latitude: try Latitude.of(try numbers[0]),
-    longitude: try Longitude.of(try numbers[1]),
-  }
+  (try Latitude.of(try numbers[0]), try Longitude.of(try numbers[1]))
 }
 
 fn monument(file: Str, site: Element) -> Statement? {

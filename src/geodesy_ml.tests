@@ -72,6 +72,14 @@ test "the position and its height may be missing" {
   expect read_with(each("siteLocation", "geodeticPosition", "gml:pos"), "other").position is none
 }
 
+test "0, 0 is no position, but a single zero is one, and the height is still checked" {
+  expect read_with("36.1 140.09", "0 -0.0").position is none
+  (latitude, longitude) = each((0.0, 140.0), (51.5, 0.0), (0.0, 0.000001))
+  expect read_with("36.1 140.09", "{latitude} {longitude}").position
+    == Position { latitude, longitude }
+  expect refusal("36.1 140.09 67.3", "0 0 m").starts_with("19: <pos> must be a latitude")
+}
+
 test "a time that's written as midnight is that whole day, at its own offset" {
   clock = each("", "T00:00", "T00:00:00", "T00:00:00.000", "t00:00:00", " 00:00")
   offset = each("", "Z", "+09:00", "-03:30")

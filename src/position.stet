@@ -7,6 +7,16 @@ pub type Longitude = F64 where -180.0 <= it <= 180.0
 pub data Position { latitude: Latitude, longitude: Longitude }
   where latitude != 0.0 or longitude != 0.0
 
+// Returns none for the placeholder, which counts as no position given.
+pub fn Position.given(latitude: Latitude, longitude: Longitude) -> Position? {
+  claim (result is none) == (latitude == 0.0 and longitude == 0.0)
+  claim if result is some(position) {
+    position.latitude == latitude and position.longitude == longitude
+  }
+
+  if latitude == 0.0 and longitude == 0.0 { none } else { Position { latitude, longitude } }
+}
+
 const earth_radius_km = 6371.0
 
 // Returns the great-circle distance on a sphere, which is within 0.6% of the Earth's.

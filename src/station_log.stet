@@ -61,13 +61,13 @@ pub fn parse(file: Str, document: [u8]) -> StationLog {
   log
 }
 
-fn read_position(element: Element) -> Position {
+fn read_position(element: Element) -> Position? {
   allow_only(element, [], ["latitude", "longitude"])
   latitude = Latitude.of(degrees(element, "latitude"))
     else fail malformed(element, "latitude must be from -90 to 90")
   longitude = Longitude.of(degrees(element, "longitude"))
     else fail malformed(element, "longitude must be from -180 to 180")
-  Position { latitude, longitude }
+  Position.given(latitude, longitude)
 }
 
 fn degrees(element: Element, name: Str) -> F64 {

@@ -46,6 +46,14 @@ test "a log's entries and corrections are read in its own time zone" {
   expect receiver.key == EntryKey { kind: :receiver, id: "2" } and receiver.installation is none
 }
 
+test "0, 0 is no position, but a single zero is one" {
+  expect parse("a.xml", sample.replace("36.1", "0").replace("140.09", "0")).position is none
+  expect parse("a.xml", sample.replace("36.1", "0")).position
+    == Position { latitude: 0.0, longitude: 140.09 }
+  expect parse("a.xml", sample.replace("140.09", "0")).position
+    == Position { latitude: 36.1, longitude: 0.0 }
+}
+
 // Returns why the sample is refused once `part` is replaced.
 fn refusal(part: Str, replacement: Str) -> Text {
   _ = parse("a.xml", sample.replace(part, replacement)) catch e { return "{e.line}: {e.message}" }
