@@ -1032,6 +1032,25 @@ test "a placeholder position leaves a station at an unknown distance" with scena
   })
 }
 
+test "a removal at an unknown time is refused, and isn't read as no removal" with scenarios {
+  with_a_and_b("station,time\nA,2010-05-05\n", () => {
+    unknown = `<geo:dateRemoved indeterminatePosition="unknown"/>`
+    removed = antenna("a1", "OLD", since_2000).replace(tag("dateRemoved", ""), unknown)
+    write_file("a.xml", small_edition("A", "36.0 140.0", [removed]))
+    expect run_command("a.xml --jumps jumps.csv")
+      == refused("a.xml:6: <dateRemoved> has an indeterminatePosition, so its time isn't known")
+  })
+}
+
+test "an antenna that's only a link is refused, and isn't skipped" with scenarios {
+  with_a_and_b("station,time\nA,2010-05-05\n", () => {
+    link = `<geo:gnssAntenna xmlns:xlink="http://www.w3.org/1999/xlink" xlink:href="#a2"/>`
+    write_file("a.xml", small_edition("A", "36.0 140.0", [antenna("a1", "OLD", since_2000), link]))
+    expect run_command("a.xml --jumps jumps.csv")
+      == refused("a.xml:7: <gnssAntenna> needs <GnssAntenna>, since its href isn't followed")
+  })
+}
+
 type Hours = Int where 0 <= it <= 30
 
 table Reach | km: Int {
