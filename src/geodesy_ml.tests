@@ -126,6 +126,57 @@ test "a bad time is refused at its own line" {
   expect refusal(part, "<when>2001-04-01</when>") == "{line}: {window.not_a_time("")}"
 }
 
+// Each date that's read, with its line in the sample.
+table Dated | element: Str    | written: Str           | line: Int {
+  prepared  | "datePrepared"  | "2011-04-01"           | 3
+  installed | "dateInstalled" | "2001-04-02T10:00"     | 8
+  removed   | "dateRemoved"   | "2003-06-12T00:00:00Z" | 8
+  monument  | "dateInstalled" | "2001-04-01"           | 13
+  receiver  | "dateInstalled" | "2001-04-03"           | 15
+}
+
+test "an indeterminate date is refused, apart from an empty removal now or monument's date" {
+  date = each(Dated.all)
+  position = each("unknown", "before", "after", "now", "NOW")
+  mark = "{each("", "gml:")}indeterminatePosition='{position}'"
+  rest = each(">", "> ", ">{date.written}", " codeListValue='{date.written}'>")
+  part = "<{date.element}>{date.written}"
+  marked = "<{date.element} {mark}{rest}"
+
+  if rest.trim() == ">" and (date is :monument or (date is :removed and position == "now")) {
+    expect read_with(part, marked) == read_with(part, "<{date.element}>")
+  } else {
+    expect refusal(part, marked)
+      == "{date.line}: <{date.element}> has an indeterminatePosition, so its time isn't known"
+  }
+}
+
+test "a link is refused just if it stands in for an entry that isn't deleted" {
+  (outer, inner, other) = each(
+    ("gnssAntenna", "GnssAntenna", "GnssReceiver"),
+    ("gnssReceiver", "GnssReceiver", "GnssAntenna"),
+  )
+  link = each("href='#2'", "xlink:href='#2'", "xmlns:x='urn:x' x:href='other.xml#2'")
+  fields = "<igsModelCode>M</igsModelCode><dateInstalled>2005-01-01</dateInstalled>"
+  (content, is_refused) = each(
+    ("", true),
+    ("<dateInserted>2005-01-01</dateInserted><dateDeleted/>", true),
+    ("<{other} gml:id='2'>{fields}</{other}>", true),
+    ("<{inner} gml:id='2'>{fields}</{inner}>", false),
+    ("<dateDeleted>2008-01-10</dateDeleted>", false),
+  )
+  end = "</geo:siteLog>"
+  plain = read_with(end, "<{outer}>{content}</{outer}>{end}")
+  linked = "<{outer} {link}>{content}</{outer}>{end}"
+
+  if is_refused {
+    expect plain == station_log.parse("a.xml", sample)
+    expect refusal(end, linked) == "22: <{outer}> needs <{inner}>, since its href isn't followed"
+  } else {
+    expect read_with(end, linked) == plain
+  }
+}
+
 test "a bad position is refused" {
   bad = each("36.1", "36 140 1 2", "140 36", "36 181", "36N 140E", "NaN 140", "36 140 m", "<a/>")
   expect refusal("36.1 140.09 67.3", bad).starts_with("19: <pos> must be a latitude")
