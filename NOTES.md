@@ -71,10 +71,11 @@
 - Midnight is judged as it's written. `T00:00:00.0000001`, a leap second and `T09:00+09:00` are instants,
   and `T24:00` is refused.
 - Elements inside a value are ignored, but a time or a `pos` that holds only elements is refused.
-- The monument's date is refused if it's bad, even with no model. So is a height in `pos` that isn't a
-  number. A longitude is from -180 to 180.
+- The monument's date is refused if it's bad or indeterminate, even with no model. So is a height in `pos`
+  that isn't a number. A longitude is from -180 to 180.
+- An empty attribute counts as missing, even an `href` or an `indeterminatePosition`. `now` is in lower case.
 - A `dateDeleted` needn't be a valid time. Nothing in a deleted entry is checked, and its dates don't keep
   an edition from being replaced.
 - A `gnssAntenna` or `gnssReceiver` gives an entry for each `GnssAntenna` or `GnssReceiver` in it, and so
-  may give none.
+  may give none. If it gives any, its `href` is ignored.
 - A replaced edition that's named twice is listed once. A copy under another name is listed too.

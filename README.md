@@ -61,7 +61,13 @@ and holds exactly one `siteLog`. Prefixes are ignored, and so is anything that i
 An empty element takes its `codeListValue` attribute, or else counts as missing. An entry is skipped if its
 `gnssAntenna` or `gnssReceiver` has a `dateDeleted`. These are refused, with the file and line: no station
 or `datePrepared`; an antenna or receiver with no id, model or installation; a bad time or position; a
-repeat of something that's read once; and nesting over 100 deep.
+repeat of something that's read once; and nesting over 100 deep. So are these, which could hide a change,
+unless they're in a deleted entry:
+- A `datePrepared`, `dateInstalled` or `dateRemoved` in the table that has an `indeterminatePosition`, whether
+  or not it holds a date. But an empty `dateRemoved` that's marked `now` means still installed, and a
+  monument's empty date gives no mount, however it's marked.
+- A `gnssAntenna` or `gnssReceiver` that has an `href` and holds no entry, since links aren't followed. An
+  empty one with no link gives nothing.
 
 Its offset is UTC. Publishers write an unknown time as midnight, so in GeodesyML alone, a time written as
 exactly midnight means that whole day, at its own offset. That's a limit: **a change that really was at

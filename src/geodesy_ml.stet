@@ -37,6 +37,11 @@ pub fn parse(file: Str, document: [u8]) -> StationLog {
 
     section = Section.all.first_where(each => each.outer == child.name) else continue
     if filled_child(child, "dateDeleted") is not none { continue }
+    if not child.children.any(entry => entry.name == section.inner)
+        and attribute(child, "href") is not none {
+      fail malformed(child, "<{child.name}> needs <{section.inner}>, since its href isn't followed")
+    }
+
     for entry in child.children {
       if entry.name == section.inner { log.statements.push(read_entry(file, entry, section)) }
     }
@@ -64,9 +69,11 @@ fn degrees_in(text: Str) -> (Latitude, Longitude)? {
 }
 
 fn monument(file: Str, site: Element) -> Statement? {
-  // All three are read first, so that a fault in one is refused even if there's no mount.
+  // All three are read first, so that a fault in one is refused even if there's no mount. An empty
+  // date isn't a fault, even if it's indeterminate.
   model = field(site, "monumentDescription")
   height = field(site, "heightOfTheMonument")
+  if filled_child(site, "dateInstalled") is none { return none }
   installed = date_field(site, "dateInstalled")
   Statement {
     key: EntryKey { kind: :mount, id: "monument" },
@@ -98,9 +105,18 @@ fn read_entry(file: Str, entry: Element, section: Section) -> Statement {
   }
 }
 
-// One that holds only elements is refused. Were it taken as missing, a removal could be lost.
+// One that's indeterminate or holds only elements is refused. Were it taken as missing, a removal
+// could be lost.
 fn date_field(parent: Element, name: Str) -> Window? {
-  child = try filled_child(parent, name)
+  child = try only_child(parent, name)
+  if attribute(child, "indeterminatePosition") is some(mark) {
+    is_still_installed = name == "dateRemoved" and mark == "now" and is_empty(child)
+    if not is_still_installed {
+      fail malformed(child, "<{name}> has an indeterminatePosition, so its time isn't known")
+    }
+  }
+
+  if is_empty(child) { return none }
   text = value_of(child)
   window_in(text) else fail malformed(child, window.not_a_time(text))
 }
@@ -126,7 +142,11 @@ fn field(parent: Element, name: Str) -> Text? {
 // Returns a child, or none if it's missing or has nothing in it.
 fn filled_child(parent: Element, name: Str) -> read Element? {
   child = try only_child(parent, name)
-  if value_of(child).is_empty() and child.children.is_empty() { none } else { child }
+  if is_empty(child) { none } else { child }
+}
+
+fn is_empty(element: Element) -> Bool {
+  value_of(element).is_empty() and element.children.is_empty()
 }
 
 fn value_of(element: Element) -> Text {

@@ -151,6 +151,25 @@ test "an indeterminate date is refused, apart from an empty removal now or monum
   }
 }
 
+test "a monument's indeterminate date is refused even with no model" {
+  marked = sample
+    .replace("PILLAR", "")
+    .replace("<dateInstalled>2001-04-01", "<dateInstalled indeterminatePosition='after'>2001-04-01")
+  expect station_log.parse("a.xml", marked) fails xml.Malformed { line: 13, .. }
+}
+
+test "an indeterminatePosition is ignored if it's empty, or on a date that isn't read" {
+  mark = "indeterminatePosition='unknown'"
+  (part, replacement) = each(
+    ("<dateRemoved/>", "<dateRemoved indeterminatePosition=' '/>"),
+    ("<GnssReceiver/>", "<GnssReceiver><dateRemoved {mark}/></GnssReceiver>"),
+    ("<dateDeleted>", "<dateDeleted {mark}>"),
+    ("<dateDeleted/>", "<dateDeleted {mark}/><dateInserted {mark}/>"),
+    ("</SiteIdentification>", "<dateRemoved {mark}/></SiteIdentification>"),
+  )
+  expect read_with(part, replacement) == station_log.parse("a.xml", sample)
+}
+
 test "a link is refused just if it stands in for an entry that isn't deleted" {
   (outer, inner, other) = each(
     ("gnssAntenna", "GnssAntenna", "GnssReceiver"),
@@ -171,7 +190,7 @@ test "a link is refused just if it stands in for an entry that isn't deleted" {
 
   if is_refused {
     expect plain == station_log.parse("a.xml", sample)
-    expect refusal(end, linked) == "22: <{outer}> needs <{inner}>, since its href isn't followed"
+    expect refusal(end, linked) == "21: <{outer}> needs <{inner}>, since its href isn't followed"
   } else {
     expect read_with(end, linked) == plain
   }
