@@ -1051,6 +1051,21 @@ test "an antenna that's only a link is refused, and isn't skipped" with scenario
   })
 }
 
+test "a range of hours in a log is refused, and isn't read as an offset" with scenarios {
+  with_a_and_b("station,time\nA,2010-05-05\n", () => {
+    write_file("a.xml", small_log("A", "36.0", swapped: "2010-05-05T14:30-15:30"))
+    expect run_command("a.xml --jumps jumps.csv")
+      == refused("a.xml:4: {window.not_a_time("2010-05-05T14:30-15:30")}")
+  })
+}
+
+test "a range of days in a list is refused, and isn't read as an offset" with scenarios {
+  with_a_and_b("station,time\nA,2010-05-05\nA,2012-05-05-07\n", () => {
+    expect run_command("a.xml --jumps jumps.csv")
+      == refused("jumps.csv:3: {window.not_a_time("2012-05-05-07")}")
+  })
+}
+
 type Hours = Int where 0 <= it <= 30
 
 table Reach | km: Int {
