@@ -47,6 +47,8 @@ pub fn Window.is_near(self, other: Window, tolerance: Duration) -> Bool {
 
 // Reads Z, or an offset such as +09:00.
 pub fn parse_offset(text: Str) -> time.Offset? {
+  claim if result is some(offset) { -12 * 60 <= offset <= 14 * 60 }
+
   if not (text.starts_with("Z") or text.starts_with("+") or text.starts_with("-")) { return none }
   (_, offset) = time.Timestamp.parse_zoned("2000-01-01T00:00:00{text}") catch _ { return none }
   offset
@@ -55,11 +57,14 @@ pub fn parse_offset(text: Str) -> time.Offset? {
 // Reads a date, or an RFC 3339 time whose seconds may be left out. Either may end in an offset, and
 // is otherwise at `local`.
 pub fn Window.parse(text: Str, local: time.Offset) -> Window? {
-  // A date with no time is always read as a whole day, and never as its midnight.
+  // A date with no time is always read as a whole day, and never as its midnight. One that's
+  // followed by just a dash and two characters isn't read at all.
   spec start = text.first_bytes(10)
   claim if time.Date.parse(start) is some(date) {
     if text.size == start.size {
       result == Window.day(date, local)
+    } else if text.size == start.size + 3 and text[start.size] == '-' {
+      result is none
     } else if parse_offset(text[start.size..]) is some(offset) {
       result == Window.day(date, offset)
     }

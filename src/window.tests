@@ -1,7 +1,11 @@
 const japan: time.Offset = 540
 
 fn utc(text: Str) -> Moment { time.parse(text) else panic("that's a time") }
-fn in_japan(text: Str) -> Window { Window.parse(text, japan) else panic("that's a time") }
+fn in_japan(text: Str) -> Window { at_offset(text, japan) }
+
+fn at_offset(text: Str, local: time.Offset) -> Window {
+  Window.parse(text, local) else panic("that's a time")
+}
 
 test "a date covers its whole local day" {
   day = Window { first: utc("2011-03-10T15:00:00Z"), last: utc("2011-03-11T14:59:59.999999Z") }
@@ -77,7 +81,7 @@ type Minute = Int where 0 <= it < 24 * 60
 
 fn clock_text(minutes: Int) -> Text { "{(minutes / 60).zero_pad(2)}:{(minutes % 60).zero_pad(2)}" }
 
-test "a date and a time on it agree, at any offset, whether it's written or local" (
+test "a date and a time on it agree at any real offset, written or local, and no other is read" (
   year: Year,
   month: Month,
   day: Day,
@@ -91,11 +95,35 @@ test "a date and a time on it agree, at any offset, whether it's written or loca
 
   whole_day = Window { first: midnight, last: midnight + 24h - 1us }
   expect Window.parse(date, offset) == whole_day
-  expect Window.parse(date + written, unused) == whole_day
+  is_real = -12h <= offset * 1m <= 14h
+  expect Window.parse(date + written, unused) == if is_real { whole_day } else { none }
 
   for seconds in [":00", ""] {
     instant = "{date}T{clock_text(minute)}{seconds}"
-    expect Window.parse(instant, offset) == Window.at(midnight + minute * 1m)
-    expect Window.parse(instant + written, unused) == Window.at(midnight + minute * 1m)
+    moment = Window.at(midnight + minute * 1m)
+    expect Window.parse(instant, offset) == moment
+    expect Window.parse(instant + written, unused) == if is_real { moment } else { none }
+  }
+}
+
+test "every offset from -12:00 to +14:00 is read, however it's written, and no other" {
+  (sign, east, furthest) = each(("-", -1, 12 * 60), ("+", 1, 14 * 60))
+  for minutes in 0..100 * 60 {
+    full = sign + clock_text(minutes)
+    var forms: List<Text> = [full, full.replace(":", "")]
+    if minutes % 60 == 0 { forms.push(full[..3]) }
+
+    for written in forms {
+      offset = if minutes <= furthest { time.Offset.of(east * minutes) } else { none }
+      expect parse_offset(written) == offset
+      for start in ["2010-05-05T14:30", "2010-05-05 14:30:00.5", "2010-05-05"] {
+        is_range_of_days = start + written == "2010-05-05-{(minutes / 60).zero_pad(2)}"
+        if offset is some(local) and not is_range_of_days {
+          expect Window.parse(start + written, japan) == some(at_offset(start, local))
+        } else {
+          expect Window.parse(start + written, japan) is none
+        }
+      }
+    }
   }
 }
