@@ -100,7 +100,11 @@ what two ditto marks (`"`) make of the rows between them. A quoted cell may hold
 
 **A time** is a date (`2011-03-11`), which means any time in that day, or an instant
 (`2011-03-11T14:46:18`, or `2011-03-11T14:46`). Either may end in `Z` or an offset. Otherwise it's at the
-log's `utcOffset`, or in UTC in the jump list.
+log's `utcOffset`, or in UTC in the jump list. An offset is written as `+09:00`, `+0900` or `+09`.
+
+A range isn't a time. So a date that's followed by just a dash and two digits (`2010-05-05-07`) is refused, and
+so is any offset below -12:00 or above +14:00 (`2010-05-05T14:30-15:30`), even as a `utcOffset`. There's a
+limit: **`09:00-11:00` still reads as a time with an offset,** as does any range of hours that ends by 12:00.
 
 ## What comes out
 A period includes its start and not its end. In each, the antenna, the receiver and the mount are:

@@ -121,7 +121,14 @@ test refusal {
 
 test "a bad time is refused at its own line" {
   (part, line) = each(("2011-04-01", 3), ("2003-06-12T00:00:00Z", 8), ("2001-04-01", 13))
-  bad = each("2001-04-31", "2001-04-31T00:00Z", "2001-04-01T24:00Z", "unknown")
+  bad = each(
+    "2001-04-31",
+    "2001-04-31T00:00Z",
+    "2001-04-01T24:00Z",
+    "unknown",
+    "2001-04-01-03",
+    "2001-04-01T00:00-15:30",
+  )
   expect refusal(part, bad) == "{line}: {window.not_a_time(bad)}"
   expect refusal(part, "<when>2001-04-01</when>") == "{line}: {window.not_a_time("")}"
 }

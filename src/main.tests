@@ -1066,6 +1066,40 @@ test "a range of days in a list is refused, and isn't read as an offset" with sc
   })
 }
 
+test "what's only close to a refusal or a placeholder is still read" with scenarios {
+  list = """
+    station,time,note
+    A,2010-05-05T12:00+09,"clear, large"
+    B,2010-05-05T12:00+0900,"seen twice
+    by eye"
+    A,2012-05-05+14:00,{`""""`}
+    B,2014-05-05T09:00-12:00,
+    """
+  with_a_and_b(list, () => {
+    now = `<geo:dateRemoved indeterminatePosition="now"/>`
+    write_file("a.xml", small_log("A", "0", swapped: "2010-05-05"))
+    write_file("b.xml", small_edition("B", "0 140.1", [
+      antenna("a1", "OLD", since_2000).replace(tag("dateRemoved", ""), now),
+      "<geo:gnssAntenna/>",
+      "<geo:gnssReceiver xlink:href='#r0'>{tag("dateDeleted", "2005-01-01")}</geo:gnssReceiver>",
+    ]))
+    expect jump_section("a.xml b.xml", "") == """
+      Jumps: 4
+        A 2010-05-05T12:00+09: shared
+          antenna removed 2010-05-05+09:00: OLD [a1]
+          antenna installed 2010-05-05+09:00: NEW [a2]
+          neighbor jumped: B 2010-05-05T12:00+0900
+        B 2010-05-05T12:00+0900: shared
+          neighbor jumped: A 2010-05-05T12:00+09
+        A 2012-05-05+14:00: unexplained
+          neighbors stayed still: B
+        B 2014-05-05T09:00-12:00: unexplained
+          neighbors stayed still: A
+
+      """
+  })
+}
+
 type Hours = Int where 0 <= it <= 30
 
 table Reach | km: Int {

@@ -92,6 +92,16 @@ test "a removal isn't skipped for being in a prefixed attribute or a mistyped ta
   expect refusal("<removed/>", "<!removed 2002-01-01>") == "4: expected a comment or CDATA after <!"
 }
 
+test "a log's offset is from -12:00 to +14:00, and a range isn't a time" {
+  expect refusal("+09:00", each("-12:00", "+14:00", "-07", "+0900")) == "accepted"
+  expect refusal("+09:00", each("-12:01", "+14:01", "-13", "+1500"))
+    == "1: utcOffset must be Z, or an offset such as +09:00"
+
+  (part, line) = each(("2001-04-01T10:00:00", 4), ("2012-01-05", 7), ("2010-06-02T03:00:00Z", 11))
+  range = each("2010-05-05T14:30-15:30", "2010-05-05-07")
+  expect refusal(part, range) == "{line}: {window.not_a_time(range)}"
+}
+
 test "a position that isn't a number is refused" {
   expect refusal("36.1", each("NaN", "nan", "inf", "1e999")).starts_with("2: latitude must be")
 }

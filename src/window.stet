@@ -50,8 +50,14 @@ pub fn parse_offset(text: Str) -> time.Offset? {
   claim if result is some(offset) { -12 * 60 <= offset <= 14 * 60 }
 
   if not (text.starts_with("Z") or text.starts_with("+") or text.starts_with("-")) { return none }
-  (_, offset) = time.Timestamp.parse_zoned("2000-01-01T00:00:00{text}") catch _ { return none }
-  offset
+  offset_in("2000-01-01T00:00:00{text}")
+}
+
+// Returns an RFC 3339 time's offset, if some place has it. Any other is likely to be the end of a
+// range, as in 14:30-15:30.
+fn offset_in(timestamp: Str) -> time.Offset? {
+  (_, offset) = time.Timestamp.parse_zoned(timestamp) catch _ { return none }
+  if -12h <= offset * 1m <= 14h { offset } else { none }
 }
 
 // Reads a date, or an RFC 3339 time whose seconds may be left out. Either may end in an offset, and
@@ -74,9 +80,10 @@ pub fn Window.parse(text: Str, local: time.Offset) -> Window? {
   date = try time.Date.parse(date_text)
   rest = text[date_text.size..]
   if rest.is_empty() { return Window.day(date, local) }
+  if rest.size == 3 and rest[0] == '-' { return none }  // 2010-05-05-07 is a range of days.
   if parse_offset(rest) is some(offset) { return Window.day(date, offset) }
   full = with_seconds(text)
-  if time.parse(full) is some(moment) { return Window.at(moment) }
+  if offset_in(full) is not none { return Window.at(try time.parse(full)) }
   Window.at((try time.parse("{full}Z")) - local * 1m)
 }
 

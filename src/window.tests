@@ -127,3 +127,7 @@ test "every offset from -12:00 to +14:00 is read, however it's written, and no o
     }
   }
 }
+
+test "a range of hours that ends by noon can't be told from an offset" {
+  expect in_japan("2010-05-05T09:00-11:00") == Window.at(utc("2010-05-05T20:00:00Z"))
+}
