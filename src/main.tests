@@ -1100,6 +1100,21 @@ test "what's only close to a refusal or a placeholder is still read" with scenar
   })
 }
 
+fn size_warning(file: Str, lacking: Str) -> Text {
+  "station-history: {file}: warning: a column is ignored and the list lacks {lacking}, so --min-mm"
+    + " may leave out a large jump\n"
+}
+
+test "--min-mm warns of a size column that may be misnamed" with scenarios {
+  with_a_and_b("station,time,east_mm,north_mm,up (mm)\nA,2012-05-05,1,1,40\n", () => {
+    expect run_command("a.xml --jumps jumps.csv --min-mm 3") == CommandResult {
+      exit_code: 0,
+      stdout: run_command("a.xml").stdout + "\nJumps: 0 (1 left out)\n",
+      stderr: size_warning("jumps.csv", "up_mm"),
+    }
+  })
+}
+
 type Hours = Int where 0 <= it <= 30
 
 table Reach | km: Int {
