@@ -1115,6 +1115,61 @@ test "--min-mm warns of a size column that may be misnamed" with scenarios {
   })
 }
 
+type Heading = absent | plain | loud | misnamed
+
+// The headings are for east, north and up, in that order.
+data Header { sizes: [Heading; 3], has_note: Bool }
+
+const size_names: List<Text> = ["east_mm", "north_mm", "up_mm"]
+
+fn Header.names(self) -> List<Text> {
+  var names: List<Text> = if @has_note { ["note"] } else { [] }
+  for at, name in size_names {
+    match @sizes[at] {
+      :absent => {}
+      :plain => names.push(name)
+      :loud => names.push(" {name.upper_ascii()}")
+      :misnamed => names.push(name.replace("_mm", " (mm)"))
+    }
+  }
+
+  names
+}
+
+// Returns a list of one jump, which is 1 mm in each column.
+fn list_under(names: [Text]) -> Text {
+  "{(["station", "time"] + names).join(",")}\nA,2012-05-05{",1".repeat(names.size)}\n"
+}
+
+test "--min-mm warns of just the lists with some sizes and an ignored column, and reports the same" (
+  headers: [Header; 3],
+  is_json: Bool,
+) with scenarios {
+  with_a_and_b("", () => {
+    var arguments = if is_json { "a.xml --json" } else { "a.xml" }
+    var tidied = copy arguments
+    var warnings = ""
+    for at, header in headers {
+      names = header.names()
+      given = size_names.filter(size => names.any(name => name.trim().lower_ascii() == size))
+      lacking = size_names.filter(size => not given.has(size))
+      if given.size is 1 | 2 and names.size > given.size {
+        warnings.add(size_warning("{at}.csv", lacking.join(" and ")))
+      }
+
+      write_file("{at}.csv", list_under(names))
+      write_file("tidy{at}.csv", list_under(given))
+      arguments.add(" --jumps {at}.csv")
+      tidied.add(" --jumps tidy{at}.csv")
+    }
+
+    quiet = run_command("{tidied} --min-mm 3")
+    expect quiet.exit_code == 0 and quiet.stderr == ""
+    expect run_command("{arguments} --min-mm 3") == CommandResult { ..quiet, stderr: warnings }
+    expect run_command(arguments) == run_command(tidied)
+  })
+}
+
 type Hours = Int where 0 <= it <= 30
 
 table Reach | km: Int {
