@@ -64,6 +64,8 @@
   positions both inside and outside the radius. Distances are on a sphere.
 - If `--within`, `--radius-km` or `--min-mm` is repeated, the last one counts, and only its value is checked.
 - A jump that's left out is still evidence, so `--min-mm` changes nothing about a jump that stays.
+- Warnings of size columns come before the report, once for each time a list is named, and not if the run is
+  refused. A column with no name counts as ignored.
 
 ### GeodesyML
 - Attributes' prefixes are ignored too, so an entry with both `id` and `gml:id` has a repeat. An empty

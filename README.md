@@ -139,6 +139,11 @@ JSON, `unplaced_jumps` holds the first ten jumps, and `unplaced_jump_count` coun
 but its row must still be valid. The heading becomes `Jumps: 2 (3 left out)`, and the JSON gets
 `left_out_jump_count` after `jumps`. Without `--jumps`, the option changes nothing.
 
+A misnamed size column, such as `up (mm)`, is ignored, so a jump that's large only there is left out. With
+`--min-mm`, each list that has one or two of the three size columns and also an ignored column gets a warning.
+That's one line on standard error, with the file and each size column that it lacks. It changes neither the
+report nor the exit code.
+
 **A jump that's left out is still evidence for the others,** so those that stay are reported just as without
 the option. One that a neighbor shared is `shared`, however small the neighbor's jump, which is listed under
 it. Trimming the list by hand is different: it makes that neighbor seem to have stayed still.

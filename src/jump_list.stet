@@ -40,18 +40,24 @@ pub fn Jump.is_smaller_than(self, min_mm: Threshold) -> Bool {
     and not sizes.any(size => size is some(mm) and mm.abs() >= min_mm)
 }
 
+pub data JumpList {
+  jumps: List<Jump>,
+  sizes_in_doubt: List<Text>,  // size columns that it lacks, and may have under another name
+}
+
 pub data BadList { line: Int, message: Text }
 
-pub fn parse(text: Str) -> List<Jump> {
+pub fn parse(text: Str) -> JumpList {
   read_rows(text) catch csv.ParseError(bad) {
     fail BadList { line: bad.line, message: "{bad.kind.message()}" }
   }
 }
 
-const read_columns: List<Text> = ["station", "time", "east_mm", "north_mm", "up_mm"]
+const size_columns: List<Text> = ["east_mm", "north_mm", "up_mm"]
+const read_columns: List<Text> = ["station", "time"] + size_columns
 
 // `csv.named_reader` would refuse any repeated name, even that of a column that's ignored.
-fn read_rows(text: Str) -> List<Jump> {
+fn read_rows(text: Str) -> JumpList {
   var reader = csv.reader(text, ',')
   header = if next_row(edit reader) { reader.row } else { [] }
   names = header.map(name => unicode.trim(name).lower_ascii())
@@ -72,7 +78,14 @@ fn read_rows(text: Str) -> List<Jump> {
     jumps.push(Row { names, cells: reader.row, line: reader.line }.jump())
   }
 
-  jumps
+  JumpList { jumps, sizes_in_doubt: sizes_in_doubt(names) }
+}
+
+// A list with no size column is never in doubt, since none of its jumps can be left out.
+fn sizes_in_doubt(names: [Text]) -> List<Text> {
+  has_size = size_columns.any(column => names.has(column))
+  has_ignored = names.any(name => not read_columns.has(name))
+  if has_size and has_ignored { size_columns.filter(column => not names.has(column)) } else { [] }
 }
 
 const line_breaks = ascii_set("\r\n")

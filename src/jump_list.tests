@@ -2,7 +2,7 @@ import ./samples { on }
 
 test "columns are found by name, and times are in UTC unless they say otherwise" {
   text = "\u{feff}Time, station,up_mm,source\r\n2011-03-11, tskb ,-4.5,x\r\n\r\n2011-03-11T14:46:18+09:00,0627,,y\r\n"
-  expect parse(text) == [
+  expect parse(text).jumps == [
     Jump { station: "TSKB", time: "2011-03-11", window: on("2011-03-11Z"), up_mm: -4.5 },
     Jump { station: "0627", time: "2011-03-11T14:46:18+09:00", window: on("2011-03-11T05:46:18Z") },
   ]
@@ -36,7 +36,7 @@ test "a list and a log ignore the same spaces around a name, a code and a time" 
     "{space}station","time{space}","{space}up_mm{space}"
     "{code}","{date}",4
     """
-  expect parse(list)
+  expect parse(list).jumps
     == [Jump { station: "TSKB", time: "2011-03-11", window: on("2011-03-11"), up_mm: 4.0 }]
 }
 
@@ -124,12 +124,12 @@ test "each row gives its own jump or the list is refused, wherever its ditto mar
     if left == `",` or right == `,"` { has_ditto = true }
   }
 
-  jumps = parse(list) catch _ {
+  parsed = parse(list) catch _ {
     expect has_ditto
     return
   }
 
-  expect jumps.map(jump => jump.station) == codes
+  expect parsed.jumps.map(jump => jump.station) == codes
 }
 
 test "any cell with both a line break and a comma is refused, at the line where its row starts" {

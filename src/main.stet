@@ -5,7 +5,7 @@ import cli
 import io
 import system
 import ./json_report
-import ./jump_list { Jump, Threshold }
+import ./jump_list { Jump, JumpList, Threshold }
 import ./labels { Labeler, Tolerance }
 import ./network { Network, Radius }
 import ./station { Station }
@@ -42,7 +42,7 @@ fn read_log(file: cli.File) -> StationLog {
   }
 }
 
-fn read_jumps(file: cli.File) -> List<Jump> {
+fn read_jumps(file: cli.File) -> JumpList {
   text = io.read_text(file.path()) catch e { fail BadInput { message: e.unquoted() } }
   jump_list.parse(text) catch e {
     fail BadInput { message: "{file.text()}:{e.line}: {e.message}" }
@@ -50,17 +50,31 @@ fn read_jumps(file: cli.File) -> List<Jump> {
 }
 
 // `labeler` is none if no list of jumps was given.
-data Inputs { stations: List<Station>, labeler: Labeler? }
+data Inputs { stations: List<Station>, labeler: Labeler?, warnings: List<Text> = [] }
 
 // One bad file stops the run, since the log that was skipped might hold a correction.
 fn read_inputs(options: Options) -> Inputs {
   stations = station.from_logs(options.logs.map(file => read_log(file)))
   if options.jumps.is_empty() { return Inputs { stations, labeler: none } }
 
-  jumps = options.jumps.flat_map(file => read_jumps(file))
+  var jumps = List<Jump>(), warnings = List<Text>()
+  for file in options.jumps {
+    list = read_jumps(file)
+    if options.min_mm is not none and not list.sizes_in_doubt.is_empty() {
+      warnings.push(warning_of_sizes(file, list.sizes_in_doubt))
+    }
+
+    jumps.append(list.jumps)
+  }
+
   labeler =
     Labeler.new(jumps, Network.new(stations, options.radius_km), options.within, options.min_mm)
-  Inputs { stations, labeler }
+  Inputs { stations, labeler, warnings }
+}
+
+fn warning_of_sizes(file: cli.File, lacking: [Text]) -> Text {
+  "{file.text()}: warning: a column is ignored and the list lacks {lacking.join(" and ")}, so"
+    + " --min-mm may leave out a large jump"
 }
 
 fn complain(exit_code: u8, message: Str) -> u8 {
@@ -70,6 +84,7 @@ fn complain(exit_code: u8, message: Str) -> u8 {
 fn main() -> u8 {
   options = cli.read<Options>("station-history") catch e { return cli.report(e) }
   inputs = read_inputs(options) catch e { return complain(2, e.message) }
+  for warning in inputs.warnings { Log.line("station-history: {system.unquoted_line(warning)}") }
   io.with_stdout(add => if options.json {
     json_report.write(inputs.stations, inputs.labeler, add)
   } else {

@@ -1115,6 +1115,17 @@ test "--min-mm warns of a size column that may be misnamed" with scenarios {
   })
 }
 
+test "a warning escapes its file's name, and a refused run has none" with scenarios {
+  with_a_and_b("station,time\nA\n", () => {
+    write_file("x\u{1b}.csv", "station,time,up_mm,\n")
+    warned = run_command("a.xml --jumps x\u{1b}.csv --min-mm 0")
+    expect warned.exit_code == 0
+      and warned.stderr == size_warning(`x\x1b.csv`, "east_mm and north_mm")
+    expect run_command("a.xml --jumps x\u{1b}.csv --jumps jumps.csv --min-mm 0")
+      == refused("jumps.csv:2: a row has a different number of cells than the header")
+  })
+}
+
 type Heading = absent | plain | loud | misnamed
 
 // The headings are for east, north and up, in that order.
