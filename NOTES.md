@@ -1,9 +1,9 @@
 # Notes
 
 ## Open questions about the spec
-- **Should a jump that `--min-mm` leaves out still count against another station's?** The ticket only takes
-  away its label and its own entry, so by rule 5 it still counts. A 6 mm jump at an antenna swap is `shared`
-  if a neighbor lists 1 mm that day. With that row trimmed by hand, it could be `maintenance`.
+- **Should a line break in a column's name be refused too?** If the header's last cell and the next row's first
+  are both ditto marks, they quote just a line break, which the ticket says to read as before. That row's other
+  cells then become column names, and its jump is lost. Any further row of the usual length is refused.
 
 ## Rules that must always hold
 1. A station's periods never overlap, and no time between them goes missing.
@@ -63,7 +63,8 @@
 - A station is at an unknown distance if either has no log or no position, or if their logs give
   positions both inside and outside the radius. Distances are on a sphere.
 - If `--within`, `--radius-km` or `--min-mm` is repeated, the last one counts, and only its value is checked.
-- A jump that's left out is still evidence, so `--min-mm` changes nothing about a jump that stays.
+- A jump that's left out is still evidence, as the owner has settled, so `--min-mm` changes nothing about a
+  jump that stays.
 - Warnings of size columns come before the report, once for each time a list is named, and not if the run is
   refused. A column with no name counts as ignored.
 

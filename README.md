@@ -170,6 +170,9 @@ stands once the editions and corrections are applied.
 **Dates**
 - A date with no time is read as every moment of its local day. Two events count as coinciding exactly
   when some reading of their dates brings them within the tolerance that `--within` sets.
+- A date that's followed by just a dash and two digits is never read as a time, and a text that's read as an
+  offset by itself, as `utcOffset` is, never gives one below -12:00 or above +14:00. That limit within a time,
+  and that every offset inside it is accepted, are only tested.
 
 **Editions**
 - One edition replaces another exactly as described above, so never if it may have been prepared before
@@ -232,6 +235,9 @@ stands once the editions and corrections are applied.
 **Only tested** are:
 - Reading both forms of XML, the CSV, offsets and times of day, including GeodesyML's midnight, and passing
   on the files and options.
+- That ditto marks can't swallow a row, that indeterminate dates and links are refused, and which lists get a
+  warning. A position of 0, 0 is proved to give none once its numbers are read, but that the whole report is
+  then the same is tested, on drawn logs.
 - Distances. They're on a sphere, and agree to a meter with another formula for one. On the real Earth, 50 km
   can be up to 300 m off.
 - The order of the stations, records, contradictions, replaced editions, dropped changes and evidence.
