@@ -96,7 +96,9 @@ columns are ignored, and may share a name. Give the logs of all its stations, si
 they are.
 
 A list is refused, at the line where the row starts, if any cell holds both a line break and a comma. That's
-what two ditto marks (`"`) make of the rows between them. A quoted cell may hold either one alone.
+what two ditto marks (`"`) make of the rows between them. A quoted cell may hold either one alone, and so
+may a column's name, since spreadsheets have two-line headings. There's a limit: **a ditto mark that ends the
+header and one that starts the next row make that row part of the header.**
 
 **A time** is a date (`2011-03-11`), which means any time in that day, or an instant
 (`2011-03-11T14:46:18`, or `2011-03-11T14:46`). Either may end in `Z` or an offset. Otherwise it's at the
