@@ -2,6 +2,7 @@
 import json
 import time
 import server/scenarios { CommandResult, run_command, start_command, write_file }
+import ./handwritten { correction, entry, own_log, swapped }
 import ./model
 import ./published { antenna, edition, receiver, tag }
 import ./samples { on }
@@ -18,6 +19,16 @@ fn with_tool(scene: fn()) {
     write_file("hill.xml", hill)
     write_file("lake.xml", lake)
     write_file("jumps.csv", jumps)
+    scene()
+  })
+}
+
+// A swapped its antenna on 2010-05-05, and B is 11 km away.
+fn with_a_and_b(list: Str, scene: fn()) {
+  with_tool(() => {
+    write_file("a.xml", own_log("A", "36.0", swapped("2010-05-05")))
+    write_file("b.xml", own_log("B", "36.1"))
+    write_file("jumps.csv", list)
     scene()
   })
 }
@@ -92,48 +103,31 @@ test "a one-day stay is a contradiction if two others fill that day between them
   })
 }
 
-// A's equipment has all been there since 2001, unless `antenna` adds a removal to the antenna's.
-fn log_of_a(antenna: Str = "", corrections: [Text] = []) -> Text {
-  """
-    <stationLog station="A" utcOffset="+09:00">
-    <position latitude="36.0" longitude="140.0"/>
-    <antennas><antenna id="a1"><model>TRM1</model>{installed}{antenna}</antenna></antennas>
-    <receivers><receiver id="r1"><model>RX</model>{installed}</receiver></receivers>
-    <mounts><mount id="m1"><model>pillar</model>{installed}</mount></mounts>
-    <corrections>
-    {corrections.join("\n")}
-    </corrections></stationLog>
-    """
-}
-
-const installed = "<installed>2001-04-02T10:00:00</installed>"
-
-fn antenna_correction(issued: Str, content: Str) -> Text {
-  "<correction issued='{issued}'><antenna id='a1'>{content}{installed}</antenna></correction>"
-}
-
 test "a removal that's dated after a correction is shown beside it" with scenarios {
   with_tool(() => {
-    original = "<serial>0202</serial><removed>2012-08-20T10:00:00</removed>"
-    correction = antenna_correction("2004-01-15", "<model>TRM1</model><serial>0220</serial>")
-    write_file("a.xml", log_of_a(original, [correction]))
+    original =
+      entry(:antenna, "a1", "TRM1", removed: "2012-08-20T10:00:00", more: "<serial>0202</serial>")
+    corrected = entry(:antenna, "a1", "TRM1", more: "<serial>0220</serial>")
+    write_file("a.xml", own_log("A", antennas: [original], corrections: [
+      correction("2004-01-15", corrected),
+    ]))
     write_file("j.csv", "station,time\nA,2012-08-20\n")
     expect run_command("a.xml --jumps j.csv").stdout == """
       Timeline of A
-        2001-04-02T10:00:00+09:00 to 2012-08-20T10:00:00+09:00
+        2000-01-01T12:00:00+09:00 to 2012-08-20T10:00:00+09:00
           antenna   conflict   TRM1, serial 0202 [a1]
           antenna   conflict   TRM1, serial 0220 [a1, corrected]
           receiver  known      RX [r1]
-          mount     known      pillar [m1]
+          mount     known      PILLAR [m1]
         2012-08-20T10:00:00+09:00 onward
           antenna   conflict   TRM1, serial 0220 [a1, corrected]
           receiver  known      RX [r1]
-          mount     known      pillar [m1]
+          mount     known      PILLAR [m1]
 
       Contradictions: 1
         A: antenna a1 has versions that disagree, and none is the latest
-          a.xml:3: TRM1, serial 0202, installed 2001-04-02T10:00:00+09:00, removed 2012-08-20T10:00:00+09:00
-          a.xml:7: TRM1, serial 0220, installed 2001-04-02T10:00:00+09:00, not removed (correction of 2004-01-15+09:00)
+          a.xml:4: TRM1, serial 0202, installed 2000-01-01T12:00:00+09:00, removed 2012-08-20T10:00:00+09:00
+          a.xml:9: TRM1, serial 0220, installed 2000-01-01T12:00:00+09:00, not removed (correction of 2004-01-15+09:00)
 
       Jumps: 1
         A 2012-08-20: possible_maintenance
@@ -147,26 +141,27 @@ test "a removal that's dated after a correction is shown beside it" with scenari
 test "a correction that has been replaced doesn't replace the original" with scenarios {
   with_tool(() => {
     corrections = [
-      antenna_correction("2004-01-15", "<model>TRM2</model><removed>2003-05-01</removed>"),
-      antenna_correction("2012-08-20", "<model>TRM3</model>"),
+      correction("2004-01-15", entry(:antenna, "a1", "TRM2", removed: "2003-05-01")),
+      correction("2012-08-20", entry(:antenna, "a1", "TRM3")),
     ]
-    write_file("a.xml", log_of_a("<removed>2012-08-20T10:00:00</removed>", corrections))
+    original = entry(:antenna, "a1", "TRM1", removed: "2012-08-20T10:00:00")
+    write_file("a.xml", own_log("A", antennas: [original], corrections: corrections))
     expect run_command("a.xml").stdout == """
       Timeline of A
-        2001-04-02T10:00:00+09:00 to 2012-08-20T10:00:00+09:00
+        2000-01-01T12:00:00+09:00 to 2012-08-20T10:00:00+09:00
           antenna   conflict   TRM1 [a1]
           antenna   conflict   TRM3 [a1, corrected]
           receiver  known      RX [r1]
-          mount     known      pillar [m1]
+          mount     known      PILLAR [m1]
         2012-08-20T10:00:00+09:00 onward
           antenna   conflict   TRM3 [a1, corrected]
           receiver  known      RX [r1]
-          mount     known      pillar [m1]
+          mount     known      PILLAR [m1]
 
       Contradictions: 1
         A: antenna a1 has versions that disagree, and none is the latest
-          a.xml:3: TRM1, installed 2001-04-02T10:00:00+09:00, removed 2012-08-20T10:00:00+09:00
-          a.xml:8: TRM3, installed 2001-04-02T10:00:00+09:00, not removed (correction of 2012-08-20+09:00)
+          a.xml:4: TRM1, installed 2000-01-01T12:00:00+09:00, removed 2012-08-20T10:00:00+09:00
+          a.xml:10: TRM3, installed 2000-01-01T12:00:00+09:00, not removed (correction of 2012-08-20+09:00)
 
       """
   })
@@ -174,35 +169,32 @@ test "a correction that has been replaced doesn't replace the original" with sce
 
 test "a removal is replaced by a later correction, another removal or a withdrawal" with scenarios {
   with_tool(() => {
-    corrected = "<model>TRM1</model><serial>0220</serial>"
-    write_file(
-      "a.xml",
-      """
-        <stationLog station="A" utcOffset="+09:00">
-        <antennas><antenna id="a1"><model>TRM1</model><serial>0202</serial>{installed}<removed>2012-08-20</removed></antenna></antennas>
-        <receivers><receiver id="r1"><model>RX</model>{installed}<removed>2030-05-01T10:00:00</removed></receiver></receivers>
-        <mounts>
-          <mount id="m0"><model>tripod</model>{installed}<removed>2012-08-20</removed></mount>
-          <mount id="m1"><model>pillar</model>{installed}</mount>
-        </mounts>
-        <corrections>
-          {antenna_correction("2004-01-15", corrected)}
-          {antenna_correction("2012-08-21", corrected)}
-          <correction issued="2004-01-15"><receiver id="r1"><model>RX</model>{installed}<removed>2003-05-01T10:00:00</removed></receiver></correction>
-          <correction issued="2004-01-15"><mount id="m0"><withdrawn/></mount></correction>
-        </corrections></stationLog>
-        """,
+    corrected = entry(:antenna, "a1", "TRM1", more: "<serial>0220</serial>")
+    log = own_log(
+      "A",
+      antennas: [
+        entry(:antenna, "a1", "TRM1", removed: "2012-08-20", more: "<serial>0202</serial>"),
+      ],
+      receivers: [entry(:receiver, "r1", "RX", removed: "2030-05-01T10:00:00")],
+      mounts: [entry(:mount, "m0", "tripod", removed: "2012-08-20"), entry(:mount, "m1", "PILLAR")],
+      corrections: [
+        correction("2004-01-15", corrected),
+        correction("2012-08-21", corrected),
+        correction("2004-01-15", entry(:receiver, "r1", "RX", removed: "2003-05-01T10:00:00")),
+        correction("2004-01-15", "<mount id='m0'><withdrawn/></mount>"),
+      ],
     )
+    write_file("a.xml", log)
     expect run_command("a.xml").stdout == """
       Timeline of A
-        2001-04-02T10:00:00+09:00 to 2003-05-01T10:00:00+09:00
+        2000-01-01T12:00:00+09:00 to 2003-05-01T10:00:00+09:00
           antenna   known      TRM1, serial 0220 [a1, corrected]
           receiver  known      RX [r1, corrected]
-          mount     known      pillar [m1]
+          mount     known      PILLAR [m1]
         2003-05-01T10:00:00+09:00 onward
           antenna   known      TRM1, serial 0220 [a1, corrected]
           receiver  gap
-          mount     known      pillar [m1]
+          mount     known      PILLAR [m1]
 
       Contradictions: 0
 
@@ -260,7 +252,7 @@ fn crowded_list() -> Text {
 
 test "the text names ten stations at an unknown distance, and counts the rest" with scenarios {
   with_tool(() => {
-    write_file("a.xml", log_of_a())
+    write_file("a.xml", own_log("A"))
     write_file("j.csv", crowded_list())
     lines = run_command("a.xml --jumps j.csv").stdout.lines()
     expect lines.filter_map(line => line.strip_prefix("    jumped at an unknown distance: ")) == [
@@ -283,7 +275,7 @@ test "the text names ten stations at an unknown distance, and counts the rest" w
 
 test "the JSON holds ten jumps at an unknown distance, and counts them all" with scenarios {
   with_tool(() => {
-    write_file("a.xml", log_of_a())
+    write_file("a.xml", own_log("A"))
     write_file("j.csv", crowded_list() + "A,2015-01-01\n")
     output = run_command("a.xml --jumps j.csv --json").stdout
     labeled = json.parse(output).at("jumps").items().list()
@@ -334,7 +326,7 @@ test "a jump is shared with a neighbor's that's in another list" with scenarios 
 test "both reports have all of 101 jumps, in the order given" with scenarios {
   dates = List.filled_by(101, week => "{time.date(on("2010-01-01").first - week * 168h)}")
   with_tool(() => {
-    write_file("a.xml", log_of_a())
+    write_file("a.xml", own_log("A"))
     write_file("j.csv", "station,time\n" + dates.map(date => "A,{date}\n").join(""))
     (_, listed) = run_command("a.xml --jumps j.csv").stdout.cut_text("Jumps: 101\n")
     evidence = "    no neighbor is known to have been running\n"
@@ -364,7 +356,7 @@ test "a bad list of jumps stops the run" with scenarios {
 
 test "columns may share a name, unless they're read" with scenarios {
   with_tool(() => {
-    write_file("a.xml", log_of_a())
+    write_file("a.xml", own_log("A"))
     header = "station,time,east_mm,sigma,north_mm,sigma,up_mm,sigma"
     write_file("j.csv", "{header}\nA,2012-08-20,1.2,0.2,-0.8,0.3,6.5,0.9\n")
     (_, listed) = run_command("a.xml --jumps j.csv").stdout.cut_text("Jumps: 1\n")
@@ -405,28 +397,14 @@ test "a reader that goes away ends the tool with 141" with scenarios {
 }
 
 // HILL's neighbor in the tests of GeodesyML.
-const quiet_lake = """
-  <stationLog station="LAKE" utcOffset="+09:00">
-  <position latitude="36.05" longitude="140.33"/>
-  <antennas>
-  <antenna id="a1"><model>TRM29659.00</model><installed>2000-01-05T12:00:00</installed></antenna>
-  </antennas>
-  <receivers>
-  <receiver id="r1"><model>TRIMBLE 5700</model><installed>2000-01-05T12:00:00</installed></receiver>
-  </receivers>
-  <mounts>
-  <mount id="m1"><model>steel pillar</model><installed>2000-01-05T12:00:00</installed></mount>
-  </mounts>
-  <corrections>
-  </corrections></stationLog>
-  """
+const quiet_lake = own_log("LAKE", "36.05")
 
 const quiet_lake_timeline = """
   Timeline of LAKE
-    2000-01-05T12:00:00+09:00 onward
-      antenna   known      TRM29659.00 [a1]
-      receiver  known      TRIMBLE 5700 [r1]
-      mount     known      steel pillar [m1]
+    2000-01-01T12:00:00+09:00 onward
+      antenna   known      OLD [a1]
+      receiver  known      RX [r1]
+      mount     known      PILLAR [m1]
   """
 
 test "a log in GeodesyML is read as it's published, beside one of our own" with scenarios {
@@ -619,10 +597,11 @@ test "our corrections apply to the standing edition, and drop nothing" with scen
 test "a correction goes by its id, even if a new edition gives that to another piece"
     with scenarios {
   with_tool(() => {
-    correction = antenna_correction("2002-01-15", "<model>OLD</model><serial>0220</serial>")
+    corrected = entry(:antenna, "a1", "OLD", "2001-04-02T10:00:00", more: "<serial>0220</serial>")
+    numbered = correction("2002-01-15", corrected)
     write_file(
       "ours.xml",
-      "<stationLog station='HILL' utcOffset='Z'><corrections>{correction}</corrections></stationLog>",
+      "<stationLog station='HILL' utcOffset='Z'><corrections>{numbered}</corrections></stationLog>",
     )
     write_file("old.xml", edition("2001-05-01", [antenna("a1", "OLD")]))
     write_file("new.xml", edition("2003-07-01", [
@@ -758,47 +737,17 @@ test "the JSON has replaced editions, at just the stations with any" with scenar
         `"record":{"id":"monument","model":"PILLAR","height":"5.0","corrected":false,"source":"old.xml:4"}},`,
         `{"kind":"antenna","action":"removed","earliest":"2003-06-21T00:00:00Z","latest":"2003-06-21T23:59:59.999999Z",`,
         `"record":{"id":"a1","model":"TRM23903.00","serial":"0220","corrected":false,"source":"old.xml:7"}}]}]},`,
-        `{"station":"LAKE","periods":[{"start":"2000-01-05T03:00:00Z",`,
-        `"antenna":{"status":"known","records":[{"id":"a1","model":"TRM29659.00","corrected":false,"source":"lake.xml:4"}]},`,
-        `"receiver":{"status":"known","records":[{"id":"r1","model":"TRIMBLE 5700","corrected":false,"source":"lake.xml:7"}]},`,
-        `"mount":{"status":"known","records":[{"id":"m1","model":"steel pillar","corrected":false,"source":"lake.xml:10"}]}}],`,
+        `{"station":"LAKE","periods":[{"start":"2000-01-01T03:00:00Z",`,
+        `"antenna":{"status":"known","records":[{"id":"a1","model":"OLD","corrected":false,"source":"lake.xml:4"}]},`,
+        `"receiver":{"status":"known","records":[{"id":"r1","model":"RX","corrected":false,"source":"lake.xml:6"}]},`,
+        `"mount":{"status":"known","records":[{"id":"m1","model":"PILLAR","corrected":false,"source":"lake.xml:7"}]}}],`,
         `"contradictions":[]}]}`,
         "\n",
       ].join("")
   })
 }
 
-// HILL and LAKE are neighbors, and only HILL's antenna has been swapped.
-fn with_sized_jumps(rows: [Text], scene: fn()) {
-  first = "<antenna id='a1'><model>TRM23903.00</model>{installed}"
-  swapped = """
-    {first}<removed>2003-06-12T12:00:00</removed></antenna>
-    <antenna id="a2"><model>TRM29659.00</model><installed>2003-06-12T12:00:00</installed></antenna>
-    """
-  with_tool(() => {
-    write_file("hill.xml", log_with_antennas("HILL", 36.1, swapped))
-    write_file("lake.xml", log_with_antennas("LAKE", 36.2, "{first}</antenna>"))
-    write_file("jumps.csv", "station,time,east_mm,north_mm,up_mm\n{rows.join("\n")}\n")
-    scene()
-  })
-}
-
-fn log_with_antennas(code: Str, latitude: F64, antennas: Str) -> Text {
-  """
-    <stationLog station="{code}" utcOffset="+09:00">
-    <position latitude="{latitude}" longitude="140.1"/>
-    <antennas>
-    {antennas}
-    </antennas>
-    <receivers>
-    <receiver id="r1"><model>TRIMBLE 5700</model>{installed}</receiver>
-    </receivers>
-    <mounts>
-    <mount id="m1"><model>pillar</model>{installed}</mount>
-    </mounts>
-    </stationLog>
-    """
-}
+fn sized_list(rows: [Text]) -> Text { "station,time,east_mm,north_mm,up_mm\n{rows.join("\n")}\n" }
 
 // Returns what the options add to the report on the logs alone.
 fn jump_section(logs: Str, options: Str) -> Text {
@@ -809,24 +758,24 @@ fn jump_section(logs: Str, options: Str) -> Text {
 
 test "--min-mm leaves out the small jumps, and counts them" with scenarios {
   rows: List<Text> = [
-    "HILL,2002-05-01,0.4,-0.3,1.1",
-    "HILL,2003-06-12,1.2,-0.8,6.5",
-    "LAKE,2005-02-10,-1,0.5,2",
-    "HILL,2011-03-11,512,41,-98",
-    "LAKE,2011-03-11,574,55,-131",
-    "LAKE,2014-07-07,0,0,-1.6",
+    "A,2002-05-01,0.4,-0.3,1.1",
+    "A,2010-05-05,1.2,-0.8,6.5",
+    "B,2005-02-10,-1,0.5,2",
+    "A,2011-03-11,512,41,-98",
+    "B,2011-03-11,574,55,-131",
+    "B,2014-07-07,0,0,-1.6",
   ]
-  with_sized_jumps(rows, () => {
-    expect jump_section("hill.xml lake.xml", "--min-mm 3") == """
+  with_a_and_b(sized_list(rows), () => {
+    expect jump_section("a.xml b.xml", "--min-mm 3") == """
       Jumps: 3 (3 left out)
-        HILL 2003-06-12 (east 1.2 mm, north -0.8 mm, up 6.5 mm): maintenance
-          antenna removed 2003-06-12T12:00:00+09:00: TRM23903.00 [a1]
-          antenna installed 2003-06-12T12:00:00+09:00: TRM29659.00 [a2]
-          neighbors stayed still: LAKE
-        HILL 2011-03-11 (east 512 mm, north 41 mm, up -98 mm): shared
-          neighbor jumped: LAKE 2011-03-11 (east 574 mm, north 55 mm, up -131 mm)
-        LAKE 2011-03-11 (east 574 mm, north 55 mm, up -131 mm): shared
-          neighbor jumped: HILL 2011-03-11 (east 512 mm, north 41 mm, up -98 mm)
+        A 2010-05-05 (east 1.2 mm, north -0.8 mm, up 6.5 mm): maintenance
+          antenna removed 2010-05-05+09:00: OLD [a1]
+          antenna installed 2010-05-05+09:00: NEW [a2]
+          neighbors stayed still: B
+        A 2011-03-11 (east 512 mm, north 41 mm, up -98 mm): shared
+          neighbor jumped: B 2011-03-11 (east 574 mm, north 55 mm, up -131 mm)
+        B 2011-03-11 (east 574 mm, north 55 mm, up -131 mm): shared
+          neighbor jumped: A 2011-03-11 (east 512 mm, north 41 mm, up -98 mm)
 
       """
   })
@@ -834,24 +783,24 @@ test "--min-mm leaves out the small jumps, and counts them" with scenarios {
 
 test "a jump stays if it reaches --min-mm in any direction, or gives no size" with scenarios {
   rows: List<Text> = [
-    "LAKE,2010-01-01,2.9,2.9,-2.9",
-    "LAKE,2009-01-01,-3,0,0",
-    "LAKE,2008-01-01,0,3,0",
-    "LAKE,2007-01-01,,,-3",
-    "LAKE,2006-01-01,,,",
-    "LAKE,2005-01-01,,1,",
-    "LAKE,2004-01-01,0,0,0",
+    "B,2010-01-01,2.9,2.9,-2.9",
+    "B,2009-01-01,-3,0,0",
+    "B,2008-01-01,0,3,0",
+    "B,2007-01-01,,,-3",
+    "B,2006-01-01,,,",
+    "B,2005-01-01,,1,",
+    "B,2004-01-01,0,0,0",
   ]
-  with_sized_jumps(rows, () => {
-    expect jump_section("lake.xml", "--min-mm 3") == """
+  with_a_and_b(sized_list(rows), () => {
+    expect jump_section("b.xml", "--min-mm 3") == """
       Jumps: 4 (3 left out)
-        LAKE 2009-01-01 (east -3 mm, north 0 mm, up 0 mm): unexplained
+        B 2009-01-01 (east -3 mm, north 0 mm, up 0 mm): unexplained
           no neighbor is known to have been running
-        LAKE 2008-01-01 (east 0 mm, north 3 mm, up 0 mm): unexplained
+        B 2008-01-01 (east 0 mm, north 3 mm, up 0 mm): unexplained
           no neighbor is known to have been running
-        LAKE 2007-01-01 (up -3 mm): unexplained
+        B 2007-01-01 (up -3 mm): unexplained
           no neighbor is known to have been running
-        LAKE 2006-01-01: unexplained
+        B 2006-01-01: unexplained
           no neighbor is known to have been running
 
       """
@@ -859,70 +808,70 @@ test "a jump stays if it reaches --min-mm in any direction, or gives no size" wi
 }
 
 test "the JSON counts the jumps that are left out, as often as they're listed" with scenarios {
-  with_sized_jumps([], () => {
+  with_a_and_b(sized_list([]), () => {
     write_file(
       "a.csv",
       """
         station,time,up_mm
-        LAKE,2008-01-01,2.5
-        LAKE,2005-01-01,2.4
-        LAKE,2005-01-01,2.4
-        LAKE,2008-01-01,2.5
+        B,2008-01-01,2.5
+        B,2005-01-01,2.4
+        B,2005-01-01,2.4
+        B,2008-01-01,2.5
         CAPE,2002-01-01,-1
         """,
     )
-    write_file("b.csv", "station,time\nLAKE,2004-01-01\n")
+    write_file("b.csv", "station,time\nB,2004-01-01\n")
     unexplained = `"label":"unexplained","changes":[],"neighbor_jumps":[],"unplaced_jumps":[],"unplaced_jump_count":0,"still_neighbors":[]`
-    expect run_command("lake.xml --jumps a.csv --jumps b.csv --min-mm 2.5 --json").stdout
+    expect run_command("b.xml --jumps a.csv --jumps b.csv --min-mm 2.5 --json").stdout
       == [
-        run_command("lake.xml --json").stdout.trim_suffix("}\n") + `,"jumps":[`,
-        `{"jump":{"station":"LAKE","time":"2008-01-01","up_mm":2.5},` + unexplained + "},",
-        `{"jump":{"station":"LAKE","time":"2008-01-01","up_mm":2.5},` + unexplained + "},",
-        `{"jump":{"station":"LAKE","time":"2004-01-01"},` + unexplained + "}",
+        run_command("b.xml --json").stdout.trim_suffix("}\n") + `,"jumps":[`,
+        `{"jump":{"station":"B","time":"2008-01-01","up_mm":2.5},` + unexplained + "},",
+        `{"jump":{"station":"B","time":"2008-01-01","up_mm":2.5},` + unexplained + "},",
+        `{"jump":{"station":"B","time":"2004-01-01"},` + unexplained + "}",
         `],"left_out_jump_count":3}` + "\n",
       ].join("")
   })
 }
 
 test "the last --min-mm counts, and the reports say so if none is left out" with scenarios {
-  with_sized_jumps(["LAKE,2004-01-01,0,0,0"], () => {
-    expect jump_section("lake.xml", "--min-mm 10 --min-mm 0") == """
+  with_a_and_b(sized_list(["B,2004-01-01,0,0,0"]), () => {
+    expect jump_section("b.xml", "--min-mm 10 --min-mm 0") == """
       Jumps: 1 (0 left out)
-        LAKE 2004-01-01 (east 0 mm, north 0 mm, up 0 mm): unexplained
+        B 2004-01-01 (east 0 mm, north 0 mm, up 0 mm): unexplained
           no neighbor is known to have been running
 
       """
-    output = run_command("lake.xml --jumps jumps.csv --min-mm 0 --json").stdout
+    output = run_command("b.xml --jumps jumps.csv --min-mm 0 --json").stdout
     expect output.ends_with(`}],"left_out_jump_count":0}` + "\n")
   })
 }
 
 test "every jump can be left out" with scenarios {
-  with_sized_jumps(["HILL,2003-06-12,1.2,-0.8,6.5", "LAKE,2005-02-10,-1,0.5,2"], () => {
-    expect jump_section("hill.xml lake.xml", "--min-mm 10") == "Jumps: 0 (2 left out)\n"
-    output = run_command("hill.xml lake.xml --jumps jumps.csv --min-mm 10 --json").stdout
+  with_a_and_b(sized_list(["A,2010-05-05,1.2,-0.8,6.5", "B,2005-02-10,-1,0.5,2"]), () => {
+    expect jump_section("a.xml b.xml", "--min-mm 10") == "Jumps: 0 (2 left out)\n"
+    output = run_command("a.xml b.xml --jumps jumps.csv --min-mm 10 --json").stdout
     expect output.ends_with(`"jumps":[],"left_out_jump_count":2}` + "\n")
   })
 }
 
 test "--min-mm changes nothing without a list of jumps" with scenarios {
-  with_sized_jumps([], () => {
-    arguments = each("lake.xml", "lake.xml --json")
+  with_a_and_b(sized_list([]), () => {
+    arguments = each("b.xml", "b.xml --json")
     expect run_command("{arguments} --min-mm 3") == run_command(arguments)
   })
 }
 
 test "--min-mm has to be a number, 0 or more" with scenarios {
-  with_sized_jumps(["LAKE,2004-01-01,0,0,5"], () => {
+  with_a_and_b(sized_list(["B,2004-01-01,0,0,5"]), () => {
     value = each(" -1", " -0.001", " NaN", " inf", " 1e999", " 3mm", "=", "")
-    run = run_command("lake.xml{each(" --jumps jumps.csv", "")} --min-mm{value}")
+    run = run_command("b.xml{each(" --jumps jumps.csv", "")} --min-mm{value}")
     expect run.exit_code == 2 and run.stdout == "" and run.stderr.contains("--min-mm")
   })
 }
 
 test "a small jump's row still has to be valid" with scenarios {
-  with_sized_jumps(["LAKE,2004-01-01,0,0,5", "LAKE,2005-02-30,0,0,1"], () => {
-    expect run_command("lake.xml --jumps jumps.csv --min-mm 3")
+  with_a_and_b(sized_list(["B,2004-01-01,0,0,5", "B,2005-02-30,0,0,1"]), () => {
+    expect run_command("b.xml --jumps jumps.csv --min-mm 3")
       == refused("jumps.csv:3: {window.not_a_time("2005-02-30")}")
   })
 }
@@ -930,53 +879,22 @@ test "a small jump's row still has to be valid" with scenarios {
 test "a jump that's left out still keeps another from being dismissed as maintenance"
     with scenarios {
   (code, label, evidence) = each(
-    ("LAKE", "shared", "neighbor jumped: LAKE 2003-06-12 (up 2.9 mm)"),
+    ("B", "shared", "neighbor jumped: B 2010-05-05 (up 2.9 mm)"),
     (
       "CAPE",
       "possible_maintenance",
-      "jumped at an unknown distance: CAPE\n    neighbors stayed still: LAKE",
+      "jumped at an unknown distance: CAPE\n    neighbors stayed still: B",
     ),
   )
-  with_sized_jumps(["HILL,2003-06-12,,,3.1", "{code},2003-06-12,,,2.9"], () => {
-    expect jump_section("hill.xml lake.xml", "--min-mm 3") == """
+  with_a_and_b(sized_list(["A,2010-05-05,,,3.1", "{code},2010-05-05,,,2.9"]), () => {
+    expect jump_section("a.xml b.xml", "--min-mm 3") == """
       Jumps: 1 (1 left out)
-        HILL 2003-06-12 (up 3.1 mm): {label}
-          antenna removed 2003-06-12T12:00:00+09:00: TRM23903.00 [a1]
-          antenna installed 2003-06-12T12:00:00+09:00: TRM29659.00 [a2]
+        A 2010-05-05 (up 3.1 mm): {label}
+          antenna removed 2010-05-05+09:00: OLD [a1]
+          antenna installed 2010-05-05+09:00: NEW [a2]
           {evidence}
 
       """
-  })
-}
-
-const in_2000 = "<installed>2000-01-01T12:00</installed>"
-
-// With `swapped`, the antenna was changed at that time, on lines 4 and 5.
-fn small_log(code: Str, latitude: Str, swapped: Str? = none) -> Text {
-  removal = swapped.map(when => "<removed>{when}</removed>") else ""
-  successor = swapped.map(
-    when => "<antenna id='a2'><model>NEW</model><installed>{when}</installed></antenna>"
-  )
-  """
-    <stationLog station="{code}" utcOffset="+09:00">
-    <position latitude="{latitude}" longitude="140.0"/>
-    <antennas>
-    <antenna id="a1"><model>OLD</model>{in_2000}{removal}</antenna>
-    {successor else ""}
-    </antennas>
-    <receivers><receiver id="r1"><model>RX</model>{in_2000}</receiver></receivers>
-    <mounts><mount id="m1"><model>PILLAR</model>{in_2000}</mount></mounts>
-    </stationLog>
-    """
-}
-
-// A swapped its antenna on 2010-05-05, and B is 11 km away.
-fn with_a_and_b(list: Str, scene: fn()) {
-  with_tool(() => {
-    write_file("a.xml", small_log("A", "36.0", swapped: "2010-05-05"))
-    write_file("b.xml", small_log("B", "36.1"))
-    write_file("jumps.csv", list)
-    scene()
   })
 }
 
@@ -1053,7 +971,7 @@ test "an antenna that's only a link is refused, and isn't skipped" with scenario
 
 test "a range of hours in a log is refused, and isn't read as an offset" with scenarios {
   with_a_and_b("station,time\nA,2010-05-05\n", () => {
-    write_file("a.xml", small_log("A", "36.0", swapped: "2010-05-05T14:30-15:30"))
+    write_file("a.xml", own_log("A", "36.0", swapped("2010-05-05T14:30-15:30")))
     expect run_command("a.xml --jumps jumps.csv")
       == refused("a.xml:4: {window.not_a_time("2010-05-05T14:30-15:30")}")
   })
@@ -1077,7 +995,7 @@ test "what's only close to a refusal or a placeholder is still read" with scenar
     """
   with_a_and_b(list, () => {
     now = `<geo:dateRemoved indeterminatePosition="now"/>`
-    write_file("a.xml", small_log("A", "0", swapped: "2010-05-05"))
+    write_file("a.xml", own_log("A", "0", swapped("2010-05-05")))
     write_file("b.xml", small_edition("B", "0 140.1", [
       antenna("a1", "OLD", since_2000).replace(tag("dateRemoved", ""), now),
       "<geo:gnssAntenna/>",
