@@ -33,6 +33,13 @@ fn with_a_and_b(list: Str, scene: fn()) {
   })
 }
 
+// Returns what jumps.csv and the options add to the report on the logs alone.
+fn jump_section(logs: Str, options: Str = "") -> Text {
+  run = run_command("{logs} --jumps jumps.csv {options}")
+  expect run.exit_code == 0 and run.stderr == ""
+  run.stdout.strip_prefix(run_command(logs).stdout + "\n") else panic("the timelines are the same")
+}
+
 fn refused(message: Str) -> CommandResult {
   CommandResult { exit_code: 2, stderr: "station-history: {message}\n" }
 }
@@ -111,8 +118,8 @@ test "a removal that's dated after a correction is shown beside it" with scenari
     write_file("a.xml", own_log("A", antennas: [original], corrections: [
       correction("2004-01-15", corrected),
     ]))
-    write_file("j.csv", "station,time\nA,2012-08-20\n")
-    expect run_command("a.xml --jumps j.csv").stdout == """
+    write_file("jumps.csv", "station,time\nA,2012-08-20\n")
+    expect run_command("a.xml --jumps jumps.csv").stdout == """
       Timeline of A
         2000-01-01T12:00:00+09:00 to 2012-08-20T10:00:00+09:00
           antenna   conflict   TRM1, serial 0202 [a1]
@@ -204,9 +211,9 @@ test "a removal is replaced by a later correction, another removal or a withdraw
 
 // Returns the label of each jump in the example.
 fn labels_with(options: Str) -> Text {
-  output = run_command("hill.xml lake.xml --jumps jumps.csv {options}".trim()).stdout
-  (_, some(listed)) = output.cut_text("Jumps: 5\n") else panic("the report lists the jumps")
-  headings = listed.lines().filter(line => not line.starts_with("    "))
+  lines = jump_section("hill.xml lake.xml", options).lines()
+  expect lines[0] == "Jumps: 5"
+  headings = lines[1..].filter(line => not line.starts_with("    "))
   headings.filter_map(line => line.words().last()).join(" ")
 }
 
@@ -225,9 +232,9 @@ test "the options set what's near in time and in space" with scenarios {
 
 test "a jump at a station with no log is reported, and casts doubt on maintenance" with scenarios {
   with_tool(() => {
-    write_file("x.csv", "station,time\nhill,2003-06-12\nCAPE,2003-06-12\n")
-    (_, listed) = run_command("hill.xml lake.xml --jumps x.csv").stdout.cut_text("Jumps: 2\n")
-    expect listed == """
+    write_file("jumps.csv", "station,time\nhill,2003-06-12\nCAPE,2003-06-12\n")
+    expect jump_section("hill.xml lake.xml") == """
+      Jumps: 2
         HILL 2003-06-12: possible_maintenance
           antenna removed 2003-06-12+09:00: TRM23903.00, serial 0220 [a1, corrected]
           antenna installed 2003-06-12+09:00: TRM29659.00, serial 0417, radome GSI [a2]
@@ -253,8 +260,8 @@ fn crowded_list() -> Text {
 test "the text names ten stations at an unknown distance, and counts the rest" with scenarios {
   with_tool(() => {
     write_file("a.xml", own_log("A"))
-    write_file("j.csv", crowded_list())
-    lines = run_command("a.xml --jumps j.csv").stdout.lines()
+    write_file("jumps.csv", crowded_list())
+    lines = jump_section("a.xml").lines()
     expect lines.filter_map(line => line.strip_prefix("    jumped at an unknown distance: ")) == [
       "EARLY, N9, N8, N7, N6, N5, N4, N3, N2, N1 and 1 more",
       "A, N9, N8, N7, N6, N5, N4, N3, N2, N1",
@@ -276,8 +283,8 @@ test "the text names ten stations at an unknown distance, and counts the rest" w
 test "the JSON holds ten jumps at an unknown distance, and counts them all" with scenarios {
   with_tool(() => {
     write_file("a.xml", own_log("A"))
-    write_file("j.csv", crowded_list() + "A,2015-01-01\n")
-    output = run_command("a.xml --jumps j.csv --json").stdout
+    write_file("jumps.csv", crowded_list() + "A,2015-01-01\n")
+    output = run_command("a.xml --jumps jumps.csv --json").stdout
     labeled = json.parse(output).at("jumps").items().list()
     expect labeled[0].at("unplaced_jumps").items().map(each => each.at("station").text()).join(" ")
       == "EARLY N9 N8 N7 N6 N5 N4 N3 N2 N1"
@@ -327,12 +334,12 @@ test "both reports have all of 101 jumps, in the order given" with scenarios {
   dates = List.filled_by(101, week => "{time.date(on("2010-01-01").first - week * 168h)}")
   with_tool(() => {
     write_file("a.xml", own_log("A"))
-    write_file("j.csv", "station,time\n" + dates.map(date => "A,{date}\n").join(""))
-    (_, listed) = run_command("a.xml --jumps j.csv").stdout.cut_text("Jumps: 101\n")
+    write_file("jumps.csv", "station,time\n" + dates.map(date => "A,{date}\n").join(""))
     evidence = "    no neighbor is known to have been running\n"
-    expect listed == dates.map(date => "  A {date}: unexplained\n{evidence}").join("")
+    expect jump_section("a.xml")
+      == "Jumps: 101\n" + dates.map(date => "  A {date}: unexplained\n{evidence}").join("")
 
-    report = json.parse(run_command("a.xml --jumps j.csv --json").stdout)
+    report = json.parse(run_command("a.xml --jumps jumps.csv --json").stdout)
     expect report.at("jumps").items().map(each => each.at("jump").at("time").text()) == dates
   })
 }
@@ -358,16 +365,17 @@ test "columns may share a name, unless they're read" with scenarios {
   with_tool(() => {
     write_file("a.xml", own_log("A"))
     header = "station,time,east_mm,sigma,north_mm,sigma,up_mm,sigma"
-    write_file("j.csv", "{header}\nA,2012-08-20,1.2,0.2,-0.8,0.3,6.5,0.9\n")
-    (_, listed) = run_command("a.xml --jumps j.csv").stdout.cut_text("Jumps: 1\n")
-    expect listed == """
+    write_file("jumps.csv", "{header}\nA,2012-08-20,1.2,0.2,-0.8,0.3,6.5,0.9\n")
+    expect jump_section("a.xml") == """
+      Jumps: 1
         A 2012-08-20 (east 1.2 mm, north -0.8 mm, up 6.5 mm): unexplained
           no neighbor is known to have been running
 
       """
 
-    write_file("j.csv", "station,time,up_mm,Up_mm\nA,2012-08-20,6.5,0.9\n")
-    expect run_command("a.xml --jumps j.csv") == refused("j.csv:1: two columns have the same name")
+    write_file("jumps.csv", "station,time,up_mm,Up_mm\nA,2012-08-20,6.5,0.9\n")
+    expect run_command("a.xml --jumps jumps.csv")
+      == refused("jumps.csv:1: two columns have the same name")
   })
 }
 
@@ -749,13 +757,6 @@ test "the JSON has replaced editions, at just the stations with any" with scenar
 
 fn sized_list(rows: [Text]) -> Text { "station,time,east_mm,north_mm,up_mm\n{rows.join("\n")}\n" }
 
-// Returns what the options add to the report on the logs alone.
-fn jump_section(logs: Str, options: Str) -> Text {
-  run = run_command("{logs} --jumps jumps.csv {options}")
-  expect run.exit_code == 0 and run.stderr == ""
-  run.stdout.strip_prefix(run_command(logs).stdout + "\n") else panic("the timelines are the same")
-}
-
 test "--min-mm leaves out the small jumps, and counts them" with scenarios {
   rows: List<Text> = [
     "A,2002-05-01,0.4,-0.3,1.1",
@@ -934,7 +935,7 @@ test "a placeholder position leaves a station at an unknown distance" with scena
       `<stationLog station="C" utcOffset="Z"><position latitude="0.0" longitude="-0.0"/></stationLog>`,
     )
     logs = "a.xml b.xml c.xml c-ours.xml"
-    expect jump_section(logs, "") == """
+    expect jump_section(logs) == """
       Jumps: 2
         A 2010-05-05: possible_maintenance
           antenna removed 2010-05-05+09:00: OLD [a1]
@@ -1001,7 +1002,7 @@ test "what's only close to a refusal or a placeholder is still read" with scenar
       "<geo:gnssAntenna/>",
       "<geo:gnssReceiver xlink:href='#r0'>{tag("dateDeleted", "2005-01-01")}</geo:gnssReceiver>",
     ]))
-    expect jump_section("a.xml b.xml", "") == """
+    expect jump_section("a.xml b.xml") == """
       Jumps: 4
         A 2010-05-05T12:00+09: shared
           antenna removed 2010-05-05+09:00: OLD [a1]
@@ -1444,13 +1445,13 @@ test "only the jumps at an unknown distance are cut short, and the label heeds t
     "maintenance"
   }
 
-  with_tool(() => {
+  with_a_and_b("station,time\nA,2005-06-01\n", () => {
+    write_file("a.xml", own_log("A", antennas: swapped("2005-06-01")))
     rows = unplaced.map(((code, time)) => "{code},{time}\n").join("")
     write_file("x.csv", "station,time\n" + rows + "B,2005-06-05\n".repeat(neighbor_count))
-    files = World.after([:swap(:a, :antenna, When { day: 1, quarter: none })]).write_files()
-    arguments = "{files} --jumps x.csv --within 100h"
+    options = "--jumps x.csv --within 100h"
 
-    report = json.parse(run_command("{arguments} --json").stdout)
+    report = json.parse(run_command("a.xml b.xml --jumps jumps.csv {options} --json").stdout)
     labeled = report.at("jumps").item(0)
     expect labeled.at("label").text() == label
     expect labeled.at("unplaced_jumps").items().map(jump_text)
@@ -1458,10 +1459,10 @@ test "only the jumps at an unknown distance are cut short, and the label heeds t
     expect labeled.at("unplaced_jump_count").int() == unplaced_count
     expect labeled.at("neighbor_jumps").items().count() == neighbor_count
 
-    text = run_command(arguments).stdout
-    (_, some(rest)) = text.cut_text("  A 2005-06-01: {label}\n") else panic("A has that label")
-    lines = rest.lines()
-    evidence = lines[..(lines.find_where(line => not line.starts_with("    ")) else lines.size)]
+    lines = jump_section("a.xml b.xml", options).lines()
+    expect lines[1] == "  A 2005-06-01: {label}"
+    rest = lines[2..]
+    evidence = rest[..(rest.find_where(line => not line.starts_with("    ")) else rest.size)]
     more = if codes.size > 10 { " and {codes.size - 10} more" } else { "" }
     named = evidence.filter_map(line => line.strip_prefix("    jumped at an unknown distance: "))
     expect named.join("\n") == codes.first_items(10).join(", ") + more
