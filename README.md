@@ -247,7 +247,7 @@ stands once the editions and corrections are applied.
   jump that you list twice does appear twice.
 - Which positions are quoted when logs disagree.
 - What both reports say. On drawn logs, editions, corrections, positions, jumps and thresholds, the JSON is
-  compared with a [slow model](src/model.tests), and the text with the JSON. The findings on drawn editions are
+  compared with a [slow model](src/drawn/model.tests), and the text with the JSON. The findings on drawn editions are
   also compared with those on the same entries in our own XML.
 
 A script also runs a network of 1,300 stations, and looks for each of its jumps in both reports, and for

@@ -3,18 +3,18 @@ import json
 import time
 import server/scenarios { CommandResult, run_command, start_command, write_file }
 import ./handwritten { correction, entry, own_log, swapped }
-import ./model
 import ./published { antenna, edition, receiver, tag }
 import ./samples { on }
-import ./window { Window }
-import ./world { Edits, HalfMm, Sizes, Visits, When, World, mm_text }
+import ./drawn/text_model { jump_text }
+import ./drawn/world { When }
+import ./window
 
 const hill: [u8] = embed "../examples/hill.xml"
 const lake: [u8] = embed "../examples/lake.xml"
 const jumps: [u8] = embed "../examples/jumps.csv"
 const published_hill: [u8] = embed "../examples/published/hill.xml"
 
-fn with_tool(scene: fn()) {
+pub fn with_tool(scene: fn()) {
   scenarios.run(main, autostart: false, () => {
     write_file("hill.xml", hill)
     write_file("lake.xml", lake)
@@ -1098,329 +1098,6 @@ test "--min-mm warns of just the lists with some sizes and an ignored column, an
     expect run_command("{arguments} --min-mm 3") == CommandResult { ..quiet, stderr: warnings }
     expect run_command(arguments) == run_command(tidied)
   })
-}
-
-type Hours = Int where 0 <= it <= 30
-
-table Reach | km: Int {
-  next_door | 50
-  two_doors | 60
-}
-
-// Puts a JSON report in the model's words.
-fn findings_in(report: Str) -> List<Text> {
-  tree = json.parse(report)
-  var found = List<Text>()
-  for station in tree.at("stations").items() {
-    code = station.at("station").text()
-    for each in station.at("contradictions").items() {
-      found.push("{code}: {problem_in(each.at("problem").text())}")
-    }
-
-    for period in station.at("periods").items() {
-      for finding in period_findings(period) { found.push("{code} {finding}") }
-    }
-  }
-
-  for at, jump in tree.at("jumps").items().list() {
-    for finding in jump_findings(jump) { found.push("jump {at}: {finding}") }
-  }
-
-  found
-}
-
-fn problem_in(problem: Str) -> Text {
-  entries = problem.strip_suffix(" are installed at the same time") else return problem
-  (entry, some(other)) = entries.cut_text(" and ") else panic("an overlap names two entries")
-  model.overlap_of(entry, other)
-}
-
-fn hour_of(timestamp: Str) -> Int {
-  (on(timestamp).first - on("2005-06-01").first).seconds() / 3600
-}
-
-fn period_findings(period: json.Node) -> List<Text> {
-  start = hour_of(period.at("start").text())
-  end = period.at("end").as_text().map(text => hour_of(text)) else Int.max_value()
-  var found = List<Text>()
-  for kind in ["antenna", "receiver", "mount"] {
-    status = period.at(kind).at("status").text()
-    ids = period.at(kind).at("records").items().map(each => "{each.at("id").text()}").sorted()
-    for hour in model.probed_hours {
-      if start <= hour < end { found.push("at {hour}: {kind} {status} {ids}") }
-    }
-  }
-
-  found
-}
-
-fn jump_findings(jump: json.Node) -> List<Text> {
-  var found: List<Text> = [jump.at("label").text()]
-  for change in jump.at("changes").items() {
-    entry = "{change.at("kind").text()} {change.at("record").at("id").text()}"
-    found.push(
-      "{entry} {change.at("action").text()}, contradicted: {change.at("contradicted").json()}"
-    )
-  }
-
-  for list in ["neighbor_jumps", "unplaced_jumps"] {
-    for other in jump.at(list).items() {
-      found.push("{list} {other.at("station").text()} {other.at("time").text()}")
-    }
-  }
-
-  found.push("{jump.at("unplaced_jump_count").int()} unplaced")
-  for code in jump.at("still_neighbors").items() { found.push("{code.text()} stayed still") }
-  found
-}
-
-test "the report on drawn logs, corrections, positions and jumps agrees with a slow model" (
-  edits: Edits,
-  hours: Hours,
-  reach: Reach,
-) with scenarios {
-  drawn = World.after(edits)
-  with_tool(() => {
-    run = run_command("{drawn.write_files()} --within {hours}h --radius-km {reach.km} --json")
-    expect run.exit_code == 0 and run.stderr == ""
-
-    found = findings_in(run.stdout)
-    expected = model.findings(drawn, hours, reach.km)
-
-    // The first of these gives the shorter message, and the second also counts repeats.
-    expect Set.of(found).difference(Set.of(expected)) == Set.of(expected).difference(Set.of(found))
-    expect found.sorted() == expected.sorted()
-  })
-}
-
-fn editions_at(station: json.Node) -> List<json.Node> {
-  listed = station.get("replaced_editions") else return []
-  listed.items().list()
-}
-
-fn hours_in(window: json.Node) -> List<Int> {
-  first = hour_of(window.at("earliest").text())
-  day = List.filled_by(24, hour => first + hour)
-  if window.at("latest").text().ends_with(":59:59.999999Z") { day } else { [first] }
-}
-
-fn replaced_editions_in(report: Str) -> List<Text> {
-  tree = json.parse(report)
-  var found = List<Text>()
-  for station in tree.at("stations").items() {
-    for each in editions_at(station) {
-      prepared = hours_in(each.at("prepared"))
-      found.push("{station.at("station").text()} {each.at("file").text()} {prepared}")
-      for change in each.at("dropped").items() {
-        entry = "{change.at("kind").text()} {change.at("record").at("id").text()}"
-        found.push("{entry} {change.at("action").text()} {hours_in(change)}")
-      }
-    }
-  }
-
-  found
-}
-
-test "the report on drawn editions agrees with the model, and with the same entries in our own XML" (
-  visits: Visits,
-  edits: Edits,
-  hours: Hours,
-) with scenarios {
-  drawn = World.after(edits, visits)
-  with_tool(() => {
-    run = run_command("{drawn.write_files()} --within {hours}h --json")
-    expect run.exit_code == 0 and run.stderr == ""
-    expect replaced_editions_in(run.stdout) == model.replaced_editions(drawn)
-
-    found = findings_in(run.stdout).sorted()
-    expect found == model.findings(drawn, hours, 50).sorted()
-
-    by_hand = run_command("{model.converted(drawn).write_files()} --within {hours}h --json")
-    expect found == findings_in(by_hand.stdout).sorted()
-  })
-}
-
-table Zero | written: Text {
-  plain    | "0"
-  decimal  | "0.000"
-  negative | "-0.0"
-  exponent | "+0e3"
-}
-
-test "a position of 0, 0 gives the same report as no position, in drawn logs of either form" (
-  visits: Visits,
-  edits: Edits,
-  latitude: Zero,
-  longitude: Zero,
-) with scenarios {
-  drawn = World.after(edits, visits)
-  with_tool(() => {
-    without = run_command(drawn.write_files())
-    expect without.exit_code == 0
-    expect run_command(drawn.write_files((latitude.written, longitude.written))) == without
-  })
-}
-
-const punctuation = ascii_set(":,()")
-
-// Evens out a line's spaces and punctuation, and puts each time or day as its first moment in UTC.
-fn evened(line: Str) -> Text {
-  words = line.words().map(word => word.trim_chars(punctuation))
-  words
-    .map(word => Window.parse(word.cut('/').0, 0).map(time => "{time.first}") else word)
-    .join(" ")
-}
-
-fn record_text(record: json.Node) -> Text {
-  origin = if record.at("corrected").bool() { ", corrected" } else { "" }
-  "{record.at("model").text()} [{record.at("id").text()}{origin}]"
-}
-
-fn timeline_lines(station: json.Node) -> List<Text> {
-  var lines: List<Text> = ["Timeline of {station.at("station").text()}"]
-  for period in station.at("periods").items() {
-    until = period.at("end").as_text().map(end => "to {end}") else "onward"
-    lines.push("{period.at("start").text()} {until}")
-    for kind in ["antenna", "receiver", "mount"] {
-      heading = "{kind} {period.at(kind).at("status").text()}"
-      records = period.at(kind).at("records").items().map(each => "{heading} {record_text(each)}")
-      lines.append(if records.is_empty() { [heading] } else { records })
-    }
-  }
-
-  if lines.size == 1 { lines.push("no equipment is recorded") }
-  lines + [""]
-}
-
-fn contradiction_lines(stations: [json.Node]) -> List<Text> {
-  count = stations.sum(station => station.at("contradictions").items().count())
-  var lines: List<Text> = ["Contradictions: {count}"]
-  for station in stations {
-    for contradiction in station.at("contradictions").items() {
-      lines.push("{station.at("station").text()}: {contradiction.at("problem").text()}")
-      for each in contradiction.at("evidence").items() {
-        lines.push("{each.at("source").text()}: {each.at("says").text()}")
-      }
-    }
-  }
-
-  lines
-}
-
-fn replaced_lines(stations: [json.Node]) -> List<Text> {
-  count = stations.sum(station => editions_at(station).size)
-  var lines: List<Text> = if count == 0 { [] } else { ["", "Replaced editions: {count}"] }
-  for station in stations {
-    for each in editions_at(station) {
-      prepared = each.at("prepared").at("earliest").text()
-      lines.push("{station.at("station").text()} {each.at("file").text()}, prepared {prepared}")
-      for change in each.at("dropped").items() {
-        what = ["kind", "action", "earliest"].map(name => change.at(name).text()).join(" ")
-        lines.push("dropped: {what}: {record_text(change.at("record"))}")
-      }
-    }
-  }
-
-  lines
-}
-
-fn jump_text(jump: json.Node) -> Text {
-  sizes =
-    ["east", "north", "up"].filter_map(axis => " {axis} {(try jump.get("{axis}_mm")).float()} mm")
-  "{jump.at("station").text()} {jump.at("time").text()}{sizes.join("")}"
-}
-
-fn jump_lines(labeled: json.Node, stations: [json.Node]) -> List<Text> {
-  var lines: List<Text> = ["{jump_text(labeled.at("jump"))}: {labeled.at("label").text()}"]
-  code = labeled.at("jump").at("station").text()
-  if stations.all(each => each.at("station").text() != code) {
-    lines.push("the station has no log")
-  }
-
-  for change in labeled.at("changes").items() {
-    what = ["kind", "action", "earliest"].map(name => change.at(name).text()).join(" ")
-    doubt = if change.at("contradicted").bool() { ", in a contradicted record" } else { "" }
-    lines.push("{what}{doubt}: {record_text(change.at("record"))}")
-  }
-
-  beside = labeled.at("neighbor_jumps").items().map(jump_text)
-  unplaced = Set.of(labeled.at("unplaced_jumps").items().map(each => "{each.at("station").text()}"))
-  still = labeled.at("still_neighbors").items().map(each => "{each.text()}")
-  for jump in beside { lines.push("neighbor jumped: {jump}") }
-  if not unplaced.is_empty() {
-    lines.push("jumped at an unknown distance: {unplaced.keys().join(", ")}")
-  }
-
-  if not still.is_empty() { lines.push("neighbors stayed still: {still.join(", ")}") }
-  if still.is_empty() and beside.is_empty() {
-    lines.push("no neighbor is known to have been running")
-  }
-
-  lines
-}
-
-test "the text report on drawn logs says what the JSON does, line for line" (edits: Edits)
-    with scenarios {
-  expect_same_reports(World.after(edits))
-}
-
-test "so does the text report on drawn editions" (visits: Visits, edits: Edits) with scenarios {
-  expect_same_reports(World.after(edits, visits))
-}
-
-fn expect_same_reports(drawn: World, options: Str = "") {
-  with_tool(() => {
-    arguments: Text = "{drawn.write_files()} {options}".trim()
-    report = json.parse(run_command("{arguments} --json").stdout)
-    stations = report.at("stations").items().list()
-    labeled = report.at("jumps").items().list()
-
-    var expected = stations.flat_map(timeline_lines) + contradiction_lines(stations)
-    expected.append(replaced_lines(stations))
-    left_out =
-      report.root().get("left_out_jump_count").map(count => " ({count.int()} left out)") else ""
-    expected.append(["", "Jumps: {labeled.size}{left_out}"])
-    for each in labeled { expected.append(jump_lines(each, stations)) }
-    expect run_command(arguments).stdout.lines().map(evened) == expected.map(line => evened(line))
-  })
-}
-
-type MinHalfMm = HalfMm where it >= 0
-
-// Each edit adds at most one jump.
-fn measured_world(edits: Edits, sizes: [Sizes; 12]) -> World {
-  var drawn = World.after(edits)
-  for at, edit jump in drawn.jumps { jump.sizes = sizes[at] }
-  drawn
-}
-
-test "the report on drawn sizes and a drawn --min-mm agrees with the model" (
-  edits: Edits,
-  sizes: [Sizes; 12],
-  least: MinHalfMm,
-  hours: Hours,
-) with scenarios {
-  drawn = measured_world(edits, sizes)
-  with_tool(() => {
-    run = run_command("{drawn.write_files()} --within {hours}h --min-mm {mm_text(least)} --json")
-    expect run.exit_code == 0 and run.stderr == ""
-    expect findings_in(run.stdout).sorted() == model.findings(drawn, hours, 50, least).sorted()
-
-    report = json.parse(run.stdout)
-    staying = drawn.jumps.filter(jump => not model.is_left_out(jump, least))
-    listed = report.at("jumps").items().map(each => each.at("jump"))
-    expect listed.map(jump => "{jump.at("station").text()} {jump.at("time").text()}")
-      == staying.map(jump => "{jump.site.code} {jump.when.written()}")
-    expect listed.size + report.at("left_out_jump_count").int() == drawn.jumps.size
-  })
-}
-
-test "with --min-mm, the text still says what the JSON does" (
-  edits: Edits,
-  sizes: [Sizes; 12],
-  least: MinHalfMm,
-) with scenarios {
-  expect_same_reports(measured_world(edits, sizes), "--min-mm {mm_text(least)}")
 }
 
 type Stranger = Int where 0 <= it <= 19

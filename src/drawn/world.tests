@@ -3,8 +3,8 @@
 // It starts out sound and is then edited, since logs that were drawn outright would nearly always
 // contradict themselves.
 import server/scenarios { write_file }
-import ./equipment { Kind }
-import ./published { tag }
+import ../equipment { Kind }
+import ../published { tag }
 
 // Stations stand along one parallel. With a radius of 50 km, B is the neighbor of A and of C.
 pub table Site | code: Str | start: Step {

@@ -2,7 +2,7 @@
 //
 // A time is the list of whole hours that it could mean, counted from 1 June 2005 in UTC, and the
 // model tries them all. Its findings are lines of text, in no order.
-import ./equipment { Kind }
+import ../equipment { Kind }
 import ./world { Id, Listed, LogFile, Said, Site, Stay, Step, When, World, file_name, km_per_step }
 
 const long_ago = -1000
