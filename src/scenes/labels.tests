@@ -1,6 +1,7 @@
 // What a jump's label depends on: the options, and the other stations' jumps.
 import server/scenarios { run_command, write_file }
-import ../main { jump_section, labels_with, with_tool }
+import ../handwritten { own_log, swapped }
+import ../main { jump_section, labels_with, with_a_and_b, with_tool }
 
 test "the options set what's near in time and in space" with scenarios {
   with_tool(() => {
@@ -37,6 +38,45 @@ test "a jump at a station with no log is reported, and casts doubt on maintenanc
         CAPE 2003-06-12: incomplete_log
           the station has no log
           jumped at an unknown distance: HILL
+          no neighbor is known to have been running
+
+      """
+  })
+}
+
+test "a station just beyond the radius is no neighbor, even if it jumped" with scenarios {
+  with_a_and_b("station,time\nA,2010-05-05\nB,2010-05-05\n", () => {
+    write_file("a.xml", own_log("A", antennas: swapped("2010-05-05T12:00")))
+    write_file("b.xml", own_log("B", "36.1", [], [], []))
+    write_file("c.xml", own_log("C", "35.95"))
+    expect run_command("a.xml b.xml c.xml --jumps jumps.csv --radius-km 11").stdout == """
+      Timeline of A
+        2000-01-01T12:00:00+09:00 to 2010-05-05T12:00:00+09:00
+          antenna   known      OLD [a1]
+          receiver  known      RX [r1]
+          mount     known      PILLAR [m1]
+        2010-05-05T12:00:00+09:00 onward
+          antenna   known      NEW [a2]
+          receiver  known      RX [r1]
+          mount     known      PILLAR [m1]
+
+      Timeline of B
+        no equipment is recorded
+
+      Timeline of C
+        2000-01-01T12:00:00+09:00 onward
+          antenna   known      OLD [a1]
+          receiver  known      RX [r1]
+          mount     known      PILLAR [m1]
+
+      Contradictions: 0
+
+      Jumps: 2
+        A 2010-05-05: maintenance
+          antenna removed 2010-05-05T12:00:00+09:00: OLD [a1]
+          antenna installed 2010-05-05T12:00:00+09:00: NEW [a2]
+          neighbors stayed still: C
+        B 2010-05-05: incomplete_log
           no neighbor is known to have been running
 
       """

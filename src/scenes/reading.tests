@@ -1,6 +1,6 @@
 // What's refused in a log or a list of jumps, and what's still read.
 import server/scenarios { run_command, write_file }
-import ../handwritten { own_log, swapped }
+import ../handwritten { entry, own_log, swapped }
 import ../main { jump_section, lake, refused, with_a_and_b, with_tool }
 import ../published { antenna, edition, receiver, tag }
 import ../window
@@ -17,6 +17,14 @@ fn small_edition(
   edition("2020-01-01", antennas + [receiver("r1", "RX", since_2000)], monument, pos, code)
 }
 
+test "a misspelled removal is refused, and isn't read as no removal" with scenarios {
+  with_tool(() => {
+    misspelled = entry(:antenna, "a1", "OLD", more: "<remved>2010-05-05</remved>")
+    write_file("a.xml", own_log("A", antennas: [misspelled]))
+    expect run_command("a.xml") == refused("a.xml:4: <remved> doesn't belong in <antenna>")
+  })
+}
+
 test "a removal at an unknown time is refused, and isn't read as no removal" with scenarios {
   with_a_and_b("station,time\nA,2010-05-05\n", () => {
     unknown = `<geo:dateRemoved indeterminatePosition="unknown"/>`
@@ -24,6 +32,42 @@ test "a removal at an unknown time is refused, and isn't read as no removal" wit
     write_file("a.xml", small_edition("A", "36.0 140.0", [removed]))
     expect run_command("a.xml --jumps jumps.csv")
       == refused("a.xml:6: <dateRemoved> has an indeterminatePosition, so its time isn't known")
+  })
+}
+
+test "an installation that's marked now is refused, unlike a removal" with scenarios {
+  with_tool(() => {
+    now = `<geo:dateInstalled indeterminatePosition="now"/>`
+    installed = antenna("a1", "OLD", "").replace(tag("dateInstalled", ""), now)
+    write_file("a.xml", small_edition("A", "", [installed]))
+    expect run_command("a.xml")
+      == refused("a.xml:6: <dateInstalled> has an indeterminatePosition, so its time isn't known")
+  })
+}
+
+test "midnight is a day only as it's written, and an unknown monument is a gap" with scenarios {
+  with_tool(() => {
+    entries = [
+      antenna("a1", "OLD", "2010-05-05T00:00+09:00"),
+      receiver("r1", "RX", "2010-05-04T15:00Z"),
+    ]
+    monument =
+      tag("monumentDescription", "PILLAR") + `<geo:dateInstalled indeterminatePosition="unknown"/>`
+    write_file("a.xml", edition("2020-01-01", entries, monument, station: "A"))
+    expect run_command("a.xml").stdout == """
+      Timeline of A
+        2010-05-04T15:00:00Z to 2010-05-05T15:00:00Z
+          antenna   uncertain  OLD [a1]
+          receiver  known      RX [r1]
+          mount     gap
+        2010-05-05T15:00:00Z onward
+          antenna   known      OLD [a1]
+          receiver  known      RX [r1]
+          mount     gap
+
+      Contradictions: 0
+
+      """
   })
 }
 
@@ -155,6 +199,26 @@ test "what's only close to a refusal or a placeholder is still read" with scenar
           neighbors stayed still: B
         B 2014-05-05T09:00-12:00: unexplained
           neighbors stayed still: A
+
+      """
+  })
+}
+
+test "a spreadsheet's list is read, with its two-line heading and its stray spaces" with scenarios {
+  rows = [
+    "\u{feff}Time,\"sigma\n(mm)\",STATION\u{3000}, Up_mm",
+    "\u{3000}2012-05-05\u{3000},0.4,a\u{3000}, 4.5\t",
+    "",
+    "2012-05-05 09:30+09,0.3, b ,",
+  ]
+  with_a_and_b(rows.join("\r\n") + "\r\n", () => {
+    write_file("a.xml", own_log("A"))
+    expect jump_section("a.xml b.xml") == """
+      Jumps: 2
+        A 2012-05-05 (up 4.5 mm): shared
+          neighbor jumped: B 2012-05-05 09:30+09
+        B 2012-05-05 09:30+09: shared
+          neighbor jumped: A 2012-05-05 (up 4.5 mm)
 
       """
   })
