@@ -5,9 +5,9 @@ import ./equipment { EntryKey, Equipment, Installation, Kind, Source, Statement 
 import ./position { Latitude, Longitude, Position }
 import ./station_log { StationLog, station_code }
 import ./window { Window }
-import ./xml { Element, Xml, malformed, only_child }
+import ./xml { Element, malformed, only_child }
 
-const max_depth = 100
+pub const max_depth = 100
 
 // Where each kind of entry is in a siteLog, and which of its elements has the detail.
 table Section | kind: Kind | outer: Str     | inner: Str     | detail: Str {
@@ -16,8 +16,7 @@ table Section | kind: Kind | outer: Str     | inner: Str     | detail: Str {
 }
 
 // The log's statements are in the order of the file.
-pub fn parse(file: Str, document: [u8]) -> StationLog {
-  root = Xml.parse(document, max_depth)
+pub fn read_log(file: Str, root: Element) -> StationLog {
   site_log = required_child(root, "siteLog")
   form = required_child(required_child(site_log, "formInformation"), "FormInformation")
   site = required_child(required_child(site_log, "siteIdentification"), "SiteIdentification")

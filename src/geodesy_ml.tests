@@ -1,3 +1,4 @@
+import ./log_file
 import ./samples { on }
 
 const sample = """
@@ -27,11 +28,11 @@ const sample = """
 
 fn read_with(part: Str, replacement: Str) -> StationLog {
   expect sample.contains(part)
-  station_log.parse("a.xml", sample.replace(part, replacement))
+  log_file.parse("a.xml", sample.replace(part, replacement))
 }
 
 test "an edition's entries are read as originals, in the order of the file" {
-  log = station_log.parse("a.xml", sample)
+  log = log_file.parse("a.xml", sample)
   expect log.station == "HILL" and log.offset == 0 and log.prepared == on("2011-04-01")
   expect log.position == Position { latitude: 36.1, longitude: 140.09 }
   expect log.statements.map(each => "{each.key.kind} {each.key.id} {each.source}")
@@ -57,7 +58,7 @@ test "an edition's entries are read as originals, in the order of the file" {
 test "prefixes are ignored, even on attributes" {
   (part, replacement) =
     each(("gml:", ""), ("gml:", "undeclared:"), ("geo:", ""), ("codeList", "gml:codeList"))
-  expect read_with(part, replacement) == station_log.parse("a.xml", sample)
+  expect read_with(part, replacement) == log_file.parse("a.xml", sample)
 }
 
 test "there's no mount without its model or its date" {
@@ -162,7 +163,7 @@ test "a monument's indeterminate date is refused even with no model" {
   marked = sample
     .replace("PILLAR", "")
     .replace("<dateInstalled>2001-04-01", "<dateInstalled indeterminatePosition='after'>2001-04-01")
-  expect station_log.parse("a.xml", marked) fails xml.Malformed { line: 13, .. }
+  expect log_file.parse("a.xml", marked) fails xml.Malformed { line: 13, .. }
 }
 
 test "an indeterminatePosition is ignored if it's empty, or on a date that isn't read" {
@@ -174,7 +175,7 @@ test "an indeterminatePosition is ignored if it's empty, or on a date that isn't
     ("<dateDeleted/>", "<dateDeleted {mark}/><dateInserted {mark}/>"),
     ("</SiteIdentification>", "<dateRemoved {mark}/></SiteIdentification>"),
   )
-  expect read_with(part, replacement) == station_log.parse("a.xml", sample)
+  expect read_with(part, replacement) == log_file.parse("a.xml", sample)
 }
 
 test "a link is refused just if it stands in for an entry that isn't deleted" {
@@ -196,7 +197,7 @@ test "a link is refused just if it stands in for an entry that isn't deleted" {
   linked = "<{outer} {link}>{content}</{outer}>{end}"
 
   if is_refused {
-    expect plain == station_log.parse("a.xml", sample)
+    expect plain == log_file.parse("a.xml", sample)
     expect refusal(end, linked) == "21: <{outer}> needs <{inner}>, since its href isn't followed"
   } else {
     expect read_with(end, linked) == plain
@@ -230,7 +231,7 @@ test "a damaged edition is read or refused at one of its lines" (position: u16, 
   var document = copy sample.bytes
   at = Int(position) % document.size
   if byte is some(new) { document[at] = new } else { document.truncate(at) }
-  log = station_log.parse("a.xml", document) catch e {
+  log = log_file.parse("a.xml", document) catch e {
     expect 1 <= e.line <= 23
     return
   }

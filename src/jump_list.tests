@@ -1,3 +1,4 @@
+import ./log_file
 import ./samples { on }
 
 test "columns are found by name, and times are in UTC unless they say otherwise" {
@@ -22,7 +23,7 @@ test "a list and a log ignore the same spaces around a name, a code and a time" 
   space = each(all_spaces())
   code = "{space}tskb{space}"
   date = "{space}2011-03-11{space}"
-  log = station_log.parse(
+  log = log_file.parse(
     "a.xml",
     """
       <stationLog station="{code}" utcOffset="Z">

@@ -7,6 +7,7 @@ import system
 import ./json_report
 import ./jump_list { Jump, JumpList, Threshold }
 import ./labels { Labeler, Tolerance }
+import ./log_file
 import ./network { Network, Radius }
 import ./station { Station }
 import ./station_log { StationLog }
@@ -37,7 +38,7 @@ data BadInput { message: Text }
 
 fn read_log(file: cli.File) -> StationLog {
   document = io.read(file.path()) catch e { fail BadInput { message: e.unquoted() } }
-  station_log.parse(file.text(), document) catch e {
+  log_file.parse(file.text(), document) catch e {
     fail BadInput { message: "{file.text()}:{e.line}: {e.message}" }
   }
 }

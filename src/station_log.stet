@@ -1,17 +1,9 @@
-// Reads one station log, in our own XML or in GeodesyML. README.md describes both.
-//
-// In our own, whatever isn't understood is refused. If a misspelled <removed> were skipped, its
-// antenna would seem to be installed forever.
+// One log of a station, in whichever form it was written. log_file.stet reads one.
 import time
 import unicode
-import ./equipment { EntryKey, Equipment, Installation, Kind, Source, Statement }
-import ./geodesy_ml
-import ./position { Latitude, Longitude, Position }
+import ./equipment { Source, Statement }
+import ./position { Position }
 import ./window { Window }
-import ./xml { Element, Xml, malformed, only_child }
-
-// The deepest path is stationLog/corrections/correction/antenna/model.
-const max_depth = 5
 
 pub data StationLog {
   station: Text,
@@ -24,136 +16,3 @@ pub data StationLog {
 
 // Station codes are written in either case, and TSKB and tskb are the same station.
 pub fn station_code(text: Str) -> Text { unicode.trim(text).upper_ascii() }
-
-// `file` is the name by which reports refer to this log.
-pub fn parse(file: Str, document: [u8]) -> StationLog {
-  if Xml.root_name(document) == "GeodesyML" { return geodesy_ml.parse(file, document) }
-
-  root = Xml.parse(document, max_depth)
-  if root.name != "stationLog" {
-    fail malformed(root, "expected <stationLog> or <GeodesyML>, not <{root.name}>")
-  }
-
-  allow_only(
-    root,
-    ["position", "antennas", "receivers", "mounts", "corrections"],
-    ["station", "utcOffset"],
-  )
-
-  station = station_code(required_attribute(root, "station"))
-  offset = window.parse_offset(required_attribute(root, "utcOffset"))
-    else fail malformed(root, "utcOffset must be Z, or an offset such as +09:00")
-  reader = Reader { file, offset }
-
-  var log = StationLog { station, source: Source { file, line: root.line }, offset }
-  if only_child(root, "position") is some(element) { log.position = read_position(element) }
-  for kind in Kind.all {
-    section = only_child(root, kind.section) else continue
-    allow_only(section, [kind.name])
-    for entry in section.children { log.statements.push(reader.statement(entry, kind, none)) }
-  }
-
-  if only_child(root, "corrections") is some(section) {
-    allow_only(section, ["correction"])
-    for correction in section.children { log.statements.append(reader.correction(correction)) }
-  }
-
-  log
-}
-
-fn read_position(element: Element) -> Position? {
-  allow_only(element, [], ["latitude", "longitude"])
-  latitude = Latitude.of(degrees(element, "latitude"))
-    else fail malformed(element, "latitude must be from -90 to 90")
-  longitude = Longitude.of(degrees(element, "longitude"))
-    else fail malformed(element, "longitude must be from -180 to 180")
-  Position.given(latitude, longitude)
-}
-
-fn degrees(element: Element, name: Str) -> F64 {
-  required_attribute(element, name).to_float()
-    else fail malformed(element, "{name} must be in decimal degrees")
-}
-
-type Reader { file: Str, offset: time.Offset }
-
-fn Reader.correction(self, element: Element) -> List<Statement> {
-  allow_only(element, ["antenna", "receiver", "mount", "note"], ["issued"])
-  issued = @window(element, required_attribute(element, "issued"))
-  _ = field(element, "note")
-
-  var statements = List<Statement>()
-  for entry in element.children {
-    if Kind.from_name(entry.name) is some(kind) { statements.push(@statement(entry, kind, issued)) }
-  }
-
-  if statements.is_empty() {
-    fail malformed(element, "<correction> has no entry to correct")
-  }
-
-  statements
-}
-
-fn Reader.statement(self, entry: Element, kind: Kind, issued: Window?) -> Statement {
-  key = EntryKey { kind, id: required_attribute(entry, "id") }
-  source = Source { file: @file, line: entry.line }
-  if issued is not none and only_child(entry, "withdrawn") is some(withdrawn) {
-    allow_only(entry, ["withdrawn"], ["id"])
-    allow_only(withdrawn, [])
-    return Statement { key, source, issued, installation: none }
-  }
-
-  Statement { key, source, issued, installation: @installation(entry, kind) }
-}
-
-fn Reader.installation(self, entry: Element, kind: Kind) -> Installation {
-  allow_only(entry, ["model", "serial", kind.detail, "installed", "removed", "note"], ["id"])
-  _ = field(entry, "note")
-  model = field(entry, "model") else fail malformed(entry, "<{entry.name}> needs <model>")
-  installed =
-    @date_field(entry, "installed") else fail malformed(entry, "<{entry.name}> needs <installed>")
-
-  Installation {
-    equipment: Equipment {
-      model,
-      serial: field(entry, "serial"),
-      detail: field(entry, kind.detail),
-    },
-    installed,
-    removed: @date_field(entry, "removed"),
-  }
-}
-
-fn Reader.date_field(self, entry: Element, name: Str) -> Window? {
-  @window(try only_child(entry, name), try field(entry, name))
-}
-
-fn Reader.window(self, element: Element, text: Str) -> Window {
-  Window.parse(text, @offset) else fail malformed(element, window.not_a_time(text))
-}
-
-// Returns the text of a child, or none if it's missing or empty.
-fn field(parent: Element, name: Str) -> Text? {
-  child = try only_child(parent, name)
-  if not child.children.is_empty() or not child.attributes.is_empty() {
-    fail malformed(child, "<{name}> can only hold text")
-  }
-
-  if child.text.is_empty() { none } else { child.text }
-}
-
-fn required_attribute(element: Element, name: Str) -> Str {
-  if element.attribute(name) is some(value) and not value.is_empty() { return value }
-  fail malformed(element, "<{element.name}> needs the attribute {name}")
-}
-
-fn allow_only(element: Element, children: [Str], attributes: [Str] = []) {
-  if not element.text.is_empty() { fail malformed(element, "<{element.name}> can't hold text") }
-  if element.children.first_where(child => not children.has(child.name)) is some(child) {
-    fail malformed(child, "<{child.name}> doesn't belong in <{element.name}>")
-  }
-
-  if element.attributes.first_where(each => not attributes.has(each.name)) is some(attribute) {
-    fail malformed(element, "<{element.name}> can't have the attribute {attribute.name}")
-  }
-}

@@ -1,3 +1,4 @@
+import ./log_file
 import ./samples { on }
 import ./xml { Malformed }
 
@@ -21,7 +22,7 @@ const sample = """
   """
 
 test "a log's entries and corrections are read in its own time zone" {
-  log = parse("a.xml", sample)
+  log = log_file.parse("a.xml", sample)
   expect log.station == "TSKB" and log.offset == 540
   expect log.position == Position { latitude: 36.1, longitude: 140.09 }
 
@@ -47,16 +48,20 @@ test "a log's entries and corrections are read in its own time zone" {
 }
 
 test "0, 0 is no position, but a single zero is one" {
-  expect parse("a.xml", sample.replace("36.1", "0").replace("140.09", "0")).position is none
-  expect parse("a.xml", sample.replace("36.1", "0")).position
+  expect log_file.parse("a.xml", sample.replace("36.1", "0").replace("140.09", "0")).position
+    is none
+  expect log_file.parse("a.xml", sample.replace("36.1", "0")).position
     == Position { latitude: 0.0, longitude: 140.09 }
-  expect parse("a.xml", sample.replace("140.09", "0")).position
+  expect log_file.parse("a.xml", sample.replace("140.09", "0")).position
     == Position { latitude: 36.1, longitude: 0.0 }
 }
 
 // Returns why the sample is refused once `part` is replaced.
 fn refusal(part: Str, replacement: Str) -> Text {
-  _ = parse("a.xml", sample.replace(part, replacement)) catch e { return "{e.line}: {e.message}" }
+  _ = log_file.parse("a.xml", sample.replace(part, replacement)) catch e {
+    return "{e.line}: {e.message}"
+  }
+
   "accepted"
 }
 
@@ -110,7 +115,7 @@ test "a damaged log is read or refused at one of its lines" (position: u16, byte
   var document = copy sample.bytes
   at = Int(position) % document.size
   if byte is some(new) { document[at] = new } else { document.truncate(at) }
-  log = parse("a.xml", document) catch e {
+  log = log_file.parse("a.xml", document) catch e {
     expect 1 <= e.line <= 17
     return
   }
@@ -123,12 +128,12 @@ test "whatever doesn't belong in a log is refused, in every tag and after it" {
   (inside, after) =
     each((" {name}='2002-01-01'", ""), ("", "<{name}>?</{name}>"), ("", "<!{name} 2002-01-01>"))
   declared = sample.replace("<stationLog ", "<stationLog xmlns:g='urn:g' ")
-  expect parse("a.xml", declared).statements.size == 3
+  expect log_file.parse("a.xml", declared).statements.size == 3
 
   for at, byte in declared.bytes {
     if byte != '>' { continue }
     end = if declared[at - 1] == '/' { at - 1 } else { at }
     document = "{declared[..end]}{inside}{declared[end..at + 1]}{after}{declared[at + 1..]}"
-    expect parse("a.xml", document) fails Malformed { .. }
+    expect log_file.parse("a.xml", document) fails Malformed { .. }
   }
 }
