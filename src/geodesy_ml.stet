@@ -5,7 +5,7 @@ import ./equipment { EntryKey, Equipment, Installation, Kind, Source, Statement 
 import ./position { Latitude, Longitude, Position }
 import ./station_log { StationLog, station_code }
 import ./window { Window }
-import ./xml { Element, malformed, only_child }
+import ./xml { Element, lacks, lacks_attribute, malformed, only_child, required_child }
 
 pub const max_depth = 100
 
@@ -22,7 +22,9 @@ pub fn read_log(file: Str, root: Element) -> StationLog {
   site = required_child(required_child(site_log, "siteIdentification"), "SiteIdentification")
 
   var log = StationLog {
-    station: station_code(field(site, "fourCharacterID") else fail lacks(site, "fourCharacterID")),
+    station: station_code(
+      child_value(site, "fourCharacterID") else fail lacks(site, "fourCharacterID")
+    ),
     source: Source { file, line: root.line },
     offset: 0,
     prepared: date_field(form, "datePrepared") else fail lacks(form, "datePrepared"),
@@ -38,7 +40,7 @@ pub fn read_log(file: Str, root: Element) -> StationLog {
     if filled_child(child, "dateDeleted") is not none { continue }
     if not child.children.any(entry => entry.name == section.inner)
         and attribute(child, "href") is not none {
-      fail malformed(child, "<{child.name}> needs <{section.inner}>, since its href isn't followed")
+      fail malformed(child, "{lacks(child, section.inner).message}, since its href isn't followed")
     }
 
     for entry in child.children {
@@ -70,8 +72,8 @@ fn degrees_in(text: Str) -> (Latitude, Longitude)? {
 fn monument(file: Str, site: Element) -> Statement? {
   // All three are read first, so that a fault in one is refused even if there's no mount. An empty
   // date isn't a fault, even if it's indeterminate.
-  model = field(site, "monumentDescription")
-  height = field(site, "heightOfTheMonument")
+  model = child_value(site, "monumentDescription")
+  height = child_value(site, "heightOfTheMonument")
   if filled_child(site, "dateInstalled") is none { return none }
   installed = date_field(site, "dateInstalled")
   Statement {
@@ -86,17 +88,16 @@ fn monument(file: Str, site: Element) -> Statement? {
 }
 
 fn read_entry(file: Str, entry: Element, section: Section) -> Statement {
-  id = attribute(entry, "id")
-    else fail malformed(entry, "<{entry.name}> needs the attribute gml:id")
+  id = attribute(entry, "id") else fail lacks_attribute(entry, "gml:id")
   Statement {
     key: EntryKey { kind: section.kind, id },
     source: Source { file, line: entry.line },
     issued: none,
     installation: Installation {
       equipment: Equipment {
-        model: field(entry, "igsModelCode") else fail lacks(entry, "igsModelCode"),
-        serial: field(entry, "manufacturerSerialNumber"),
-        detail: field(entry, section.detail),
+        model: child_value(entry, "igsModelCode") else fail lacks(entry, "igsModelCode"),
+        serial: child_value(entry, "manufacturerSerialNumber"),
+        detail: child_value(entry, section.detail),
       },
       installed: date_field(entry, "dateInstalled") else fail lacks(entry, "dateInstalled"),
       removed: date_field(entry, "dateRemoved"),
@@ -133,7 +134,8 @@ fn window_in(text: Str) -> Window? {
   Window { first: written.first, last: written.first + 24h - 1us }
 }
 
-fn field(parent: Element, name: Str) -> Text? {
+// Returns none if the child is missing or has no value. Any elements inside it are ignored.
+fn child_value(parent: Element, name: Str) -> Text? {
   value = value_of(try only_child(parent, name))
   if value.is_empty() { none } else { value }
 }
@@ -158,12 +160,4 @@ fn attribute(element: Element, name: Str) -> Text? {
   if found.size > 1 { fail malformed(element, "the attribute {name} is repeated") }
   value = (try found.first()).value
   if value.is_empty() { none } else { value }
-}
-
-fn required_child(parent: Element, name: Str) -> read Element {
-  only_child(parent, name) else fail lacks(parent, name)
-}
-
-fn lacks(parent: Element, name: Str) -> xml.Malformed {
-  malformed(parent, "<{parent.name}> needs <{name}>")
 }

@@ -7,7 +7,7 @@ import ./equipment { EntryKey, Equipment, Installation, Kind, Source, Statement 
 import ./position { Latitude, Longitude, Position }
 import ./station_log { StationLog, station_code }
 import ./window { Window }
-import ./xml { Element, malformed, only_child }
+import ./xml { Element, lacks, lacks_attribute, malformed, only_child }
 
 // The deepest path is stationLog/corrections/correction/antenna/model.
 pub const max_depth = 5
@@ -59,7 +59,7 @@ type Reader { file: Str, offset: time.Offset }
 fn Reader.correction(self, element: Element) -> List<Statement> {
   allow_only(element, ["antenna", "receiver", "mount", "note"], ["issued"])
   issued = @window(element, required_attribute(element, "issued"))
-  _ = field(element, "note")
+  _ = plain_text(element, "note")
 
   var statements = List<Statement>()
   for entry in element.children {
@@ -87,32 +87,32 @@ fn Reader.statement(self, entry: Element, kind: Kind, issued: Window?) -> Statem
 
 fn Reader.installation(self, entry: Element, kind: Kind) -> Installation {
   allow_only(entry, ["model", "serial", kind.detail, "installed", "removed", "note"], ["id"])
-  _ = field(entry, "note")
-  model = field(entry, "model") else fail malformed(entry, "<{entry.name}> needs <model>")
-  installed =
-    @date_field(entry, "installed") else fail malformed(entry, "<{entry.name}> needs <installed>")
+  _ = plain_text(entry, "note")
+  model = plain_text(entry, "model") else fail lacks(entry, "model")
+  installed = @local_time(entry, "installed") else fail lacks(entry, "installed")
 
   Installation {
     equipment: Equipment {
       model,
-      serial: field(entry, "serial"),
-      detail: field(entry, kind.detail),
+      serial: plain_text(entry, "serial"),
+      detail: plain_text(entry, kind.detail),
     },
     installed,
-    removed: @date_field(entry, "removed"),
+    removed: @local_time(entry, "removed"),
   }
 }
 
-fn Reader.date_field(self, entry: Element, name: Str) -> Window? {
-  @window(try only_child(entry, name), try field(entry, name))
+fn Reader.local_time(self, entry: Element, name: Str) -> Window? {
+  @window(try only_child(entry, name), try plain_text(entry, name))
 }
 
 fn Reader.window(self, element: Element, text: Str) -> Window {
   Window.parse(text, @offset) else fail malformed(element, window.not_a_time(text))
 }
 
-// Returns the text of a child, or none if it's missing or empty.
-fn field(parent: Element, name: Str) -> Text? {
+// Returns the text of a child, or none if it's missing or empty. One that has an attribute or an
+// element is refused.
+fn plain_text(parent: Element, name: Str) -> Text? {
   child = try only_child(parent, name)
   if not child.children.is_empty() or not child.attributes.is_empty() {
     fail malformed(child, "<{name}> can only hold text")
@@ -123,7 +123,7 @@ fn field(parent: Element, name: Str) -> Text? {
 
 fn required_attribute(element: Element, name: Str) -> Str {
   if element.attribute(name) is some(value) and not value.is_empty() { return value }
-  fail malformed(element, "<{element.name}> needs the attribute {name}")
+  fail lacks_attribute(element, name)
 }
 
 fn allow_only(element: Element, children: [Str], attributes: [Str] = []) {

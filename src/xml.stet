@@ -40,6 +40,18 @@ pub fn only_child(parent: Element, name: Str) -> read Element? {
   parent.children[at]
 }
 
+pub fn required_child(parent: Element, name: Str) -> read Element {
+  only_child(parent, name) else fail lacks(parent, name)
+}
+
+pub fn lacks(parent: Element, child: Str) -> Malformed {
+  malformed(parent, "<{parent.name}> needs <{child}>")
+}
+
+pub fn lacks_attribute(element: Element, name: Str) -> Malformed {
+  malformed(element, "<{element.name}> needs the attribute {name}")
+}
+
 pub fn malformed(element: Element, take message: Text) -> Malformed {
   Malformed { line: element.line, message }
 }
