@@ -121,18 +121,8 @@ fn date_field(parent: Element, name: Str) -> Window? {
   window_in(text) else fail malformed(child, window.not_a_time(text))
 }
 
-const offset_signs = ascii_set("Zz+-")
-
 // Publishers write an unknown time as midnight, so that stands for its whole day.
-fn window_in(text: Str) -> Window? {
-  written = try Window.parse(text, 0)
-
-  // This goes by the digits, since a leap second or a tiny fraction is also parsed as midnight.
-  after_date = text["2011-03-11".size..]
-  clock = after_date[..(after_date.find_in(offset_signs) else after_date.size)]
-  if clock.bytes.any(byte => byte is '1'..='9') { return written }
-  Window { first: written.first, last: written.first + 24h - 1us }
-}
+fn window_in(text: Str) -> Window? { Window.parse(text, 0, :whole_day) }
 
 // Returns none if the child is missing or has no value. Any elements inside it are ignored.
 fn child_value(parent: Element, name: Str) -> Text? {

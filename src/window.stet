@@ -50,19 +50,28 @@ pub fn parse_offset(text: Str) -> time.Offset? {
   claim if result is some(offset) { -12 * 60 <= offset <= 14 * 60 }
 
   if not (text.starts_with("Z") or text.starts_with("+") or text.starts_with("-")) { return none }
-  offset_in("2000-01-01T00:00:00{text}")
+
+  // std only reads an offset at the end of a timestamp. Any date will do for that, so long as no
+  // offset can move it outside the years 0 to 9999.
+  (_, offset) = try parse_timestamp("2000-01-01T00:00:00{text}")
+  offset
 }
 
-// Returns an RFC 3339 time's offset, if some place has it. Any other is likely to be the end of a
-// range, as in 14:30-15:30.
-fn offset_in(timestamp: Str) -> time.Offset? {
-  (_, offset) = time.Timestamp.parse_zoned(timestamp) catch _ { return none }
-  if -12h <= offset * 1m <= 14h { offset } else { none }
+// Reads an RFC 3339 time and its offset, if some place has that offset. Any other is likely to be
+// the end of a range, as in 14:30-15:30.
+fn parse_timestamp(text: Str) -> (Moment, time.Offset)? {
+  (timestamp, offset) = time.Timestamp.parse_zoned(text) catch _ { return none }
+  if -12h <= offset * 1m <= 14h { (timestamp.moment(), offset) } else { none }
 }
+
+// What a time that's written as 00:00 stands for.
+pub type Midnight = instant | whole_day
+
+const zone_starts = ascii_set("Zz+-")
 
 // Reads a date, or an RFC 3339 time whose seconds may be left out. Either may end in an offset, and
 // is otherwise at `local`.
-pub fn Window.parse(text: Str, local: time.Offset) -> Window? {
+pub fn Window.parse(text: Str, local: time.Offset, midnight: Midnight = :instant) -> Window? {
   // A date with no time is always read as a whole day, and never as its midnight. One that's
   // followed by just a dash and two characters isn't read at all.
   spec start = text.first_bytes(10)
@@ -76,22 +85,40 @@ pub fn Window.parse(text: Str, local: time.Offset) -> Window? {
     }
   }
 
+  // The parts of 2011-03-11T14:46+09:00 are its date, the clock T14:46 and the zone +09:00.
   date_text = text.first_bytes(10)
   date = try time.Date.parse(date_text)
   rest = text[date_text.size..]
-  if rest.is_empty() { return Window.day(date, local) }
-  if rest.size == 3 and rest[0] == '-' { return none }  // 2010-05-05-07 is a range of days.
-  if parse_offset(rest) is some(offset) { return Window.day(date, offset) }
-  full = with_seconds(text)
-  if offset_in(full) is not none { return Window.at(try time.parse(full)) }
-  Window.at((try time.parse("{full}Z")) - local * 1m)
+  clock = rest[..(rest.find_in(zone_starts) else rest.size)]
+  zone = rest[clock.size..]
+  if clock.is_empty() { return Window.day(date, try offset_of_date(zone, local)) }
+
+  (moment, offset) = try parse_instant(date_text, clock, zone, local)
+  if midnight is :whole_day and is_midnight(clock) {
+    Window.day(date, offset)
+  } else {
+    Window.at(moment)
+  }
 }
 
-fn with_seconds(text: Str) -> Text {
-  to_minute = text.first_bytes("2011-03-11T14:46".size)
-  rest = text[to_minute.size..]
-  if rest.is_empty() or rest[0] is 'Z' | 'z' | '+' | '-' { "{to_minute}:00{rest}" } else { text }
+fn offset_of_date(zone: Str, local: time.Offset) -> time.Offset? {
+  if zone.is_empty() { return local }
+  is_range_of_days = zone.size == 3 and zone[0] == '-'  // as in 2010-05-05-07
+  if is_range_of_days { none } else { parse_offset(zone) }
 }
+
+// Returns the moment, and the offset at which it was written.
+fn parse_instant(date: Str, clock: Str, zone: Str, local: time.Offset) -> (Moment, time.Offset)? {
+  seconds = if clock.size == "T14:46".size { ":00" } else { "" }
+  if not zone.is_empty() { return parse_timestamp("{date}{clock}{seconds}{zone}") }
+
+  // RFC 3339 has no local times, so this is read as if in UTC and then moved.
+  as_if_utc = try time.parse("{date}{clock}{seconds}Z")
+  (as_if_utc - local * 1m, local)
+}
+
+// This goes by the digits, since a leap second or a tiny fraction is also parsed as midnight.
+fn is_midnight(clock: Str) -> Bool { not clock.bytes.any(byte => byte is '1'..='9') }
 
 // Says why `Window.parse` refused a text.
 pub fn not_a_time(text: Str) -> Text {

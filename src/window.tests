@@ -28,6 +28,17 @@ test "seconds may be left out, and that's still an instant" {
   expect in_japan("2011-03-11T00:00") == Window.at(utc("2011-03-10T15:00:00Z"))
 }
 
+test "a lowercase z may end a time, but not a date, and isn't an offset by itself" {
+  expect Window.parse("2011-03-11T00:00z", japan, :whole_day) == in_japan("2011-03-11Z")
+  expect Window.parse("2011-03-11z", japan) is none and parse_offset("z") is none
+}
+
+test "a leap second is the next minute's start, and outside UTC it needs its own offset" {
+  text = each("2016-12-31T23:59:60Z", "2017-01-01T08:59:60+09:00")
+  expect in_japan(text) == Window.at(utc("2017-01-01T00:00:00Z"))
+  expect Window.parse("2017-01-01T08:59:60", japan) is none
+}
+
 test "what isn't a date or a time is refused" {
   text = each(
     "",
