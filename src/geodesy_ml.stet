@@ -27,7 +27,7 @@ pub fn read_log(file: Str, root: Element) -> StationLog {
     ),
     source: Source { file, line: root.line },
     offset: 0,
-    prepared: date_field(form, "datePrepared") else fail lacks(form, "datePrepared"),
+    prepared: required_time(form, "datePrepared"),
     position: read_position(site_log),
   }
 
@@ -70,12 +70,10 @@ fn degrees_in(text: Str) -> (Latitude, Longitude)? {
 }
 
 fn monument(file: Str, site: Element) -> Statement? {
-  // All three are read first, so that a fault in one is refused even if there's no mount. An empty
-  // date isn't a fault, even if it's indeterminate.
+  // All three are read first, so that a fault in one is refused even if there's no mount.
   model = child_value(site, "monumentDescription")
   height = child_value(site, "heightOfTheMonument")
-  if filled_child(site, "dateInstalled") is none { return none }
-  installed = date_field(site, "dateInstalled")
+  installed = monument_time(site)
   Statement {
     key: EntryKey { kind: :mount, id: "monument" },
     source: Source { file, line: site.line },
@@ -99,27 +97,38 @@ fn read_entry(file: Str, entry: Element, section: Section) -> Statement {
         serial: child_value(entry, "manufacturerSerialNumber"),
         detail: child_value(entry, section.detail),
       },
-      installed: date_field(entry, "dateInstalled") else fail lacks(entry, "dateInstalled"),
-      removed: date_field(entry, "dateRemoved"),
+      installed: required_time(entry, "dateInstalled"),
+      removed: removal_time(entry),
     },
   }
 }
 
-// One that's indeterminate or holds only elements is refused. Were it taken as missing, a removal
-// could be lost.
-fn date_field(parent: Element, name: Str) -> Window? {
-  child = try only_child(parent, name)
-  if attribute(child, "indeterminatePosition") is some(mark) {
-    is_still_installed = name == "dateRemoved" and mark == "now" and is_empty(child)
-    if not is_still_installed {
-      fail malformed(child, "<{name}> has an indeterminatePosition, so its time isn't known")
-    }
+fn required_time(parent: Element, name: Str) -> Window {
+  time_in(required_child(parent, name)) else fail lacks(parent, name)
+}
+
+// An empty date that's marked `now` says that the equipment is still installed.
+fn removal_time(entry: Element) -> Window? {
+  date = try only_child(entry, "dateRemoved")
+  if indeterminate_mark(date) == "now" and is_empty(date) { none } else { time_in(date) }
+}
+
+// An empty date gives no mount however it's marked, which the timeline shows as a gap.
+fn monument_time(site: Element) -> Window? { time_in(try filled_child(site, "dateInstalled")) }
+
+// Returns none for an empty date. One that's indeterminate or holds only elements is refused, since
+// a change could be lost if it were taken as missing.
+fn time_in(date: Element) -> Window? {
+  if indeterminate_mark(date) is not none {
+    fail malformed(date, "<{date.name}> has an indeterminatePosition, so its time isn't known")
   }
 
-  if is_empty(child) { return none }
-  text = value_of(child)
-  window_in(text) else fail malformed(child, window.not_a_time(text))
+  if is_empty(date) { return none }
+  text = value_of(date)
+  window_in(text) else fail malformed(date, window.not_a_time(text))
 }
+
+fn indeterminate_mark(date: Element) -> Text? { attribute(date, "indeterminatePosition") }
 
 // Publishers write an unknown time as midnight, so that stands for its whole day.
 fn window_in(text: Str) -> Window? { Window.parse(text, 0, :whole_day) }
