@@ -48,44 +48,47 @@ pub data JumpList {
 pub data BadList { line: Int, message: Text }
 
 pub fn parse(text: Str) -> JumpList {
-  read_rows(text) catch csv.ParseError(bad) {
-    fail BadList { line: bad.line, message: "{bad.kind.message()}" }
+  var reader = csv.reader(text, ',')
+  header = read_header(edit reader)
+  var jumps = List<Jump>()
+  while next_row(edit reader) {
+    jumps.push(Row { header, cells: reader.row, line: reader.line }.jump())
   }
+
+  JumpList { jumps, sizes_in_doubt: sizes_in_doubt(header) }
 }
 
-const size_columns: List<Text> = ["east_mm", "north_mm", "up_mm"]
-const read_columns: List<Text> = ["station", "time"] + size_columns
+// The columns that are read, by their names in the header.
+table Column | is_size: Bool {
+  station    | false
+  time       | false
+  east_mm    | true
+  north_mm   | true
+  up_mm      | true
+}
 
-// `csv.named_reader` would refuse any repeated name, even that of a column that's ignored.
-fn read_rows(text: Str) -> JumpList {
-  var reader = csv.reader(text, ',')
-  header = if next_row(edit reader) { reader.row } else { [] }
-  names = header.map(name => unicode.trim(name).lower_ascii())
-  if read_columns.any(column => names.count(name => name == column) > 1) {
-    fail csv.ParseError { line: reader.line, kind: :duplicate_column }
+// Returns the column at each place in a row, or none where that's ignored. `csv.named_reader` would
+// refuse any repeated name, even that of an ignored column.
+fn read_header(edit reader: csv.Reader) -> List<Column?> {
+  names = if next_row(edit reader) { reader.row } else { [] }
+  header = names.map(name => Column.from_name(unicode.trim(name).lower_ascii()))
+  if Column.all.any(column => header.count(each => each == column) > 1) {
+    fail BadList { line: reader.line, message: "two columns have the same name" }
   }
 
-  if not names.has("station") or not names.has("time") {
+  if not header.has(Column.station) or not header.has(Column.time) {
     fail BadList { line: 1, message: "the first row must name the columns station and time" }
   }
 
-  var jumps = List<Jump>()
-  while next_row(edit reader) {
-    if reader.row.size != names.size {
-      fail csv.ParseError { line: reader.line, kind: :wrong_cell_count }
-    }
-
-    jumps.push(Row { names, cells: reader.row, line: reader.line }.jump())
-  }
-
-  JumpList { jumps, sizes_in_doubt: sizes_in_doubt(names) }
+  header
 }
 
 // A list with no size column is never in doubt, since none of its jumps can be left out.
-fn sizes_in_doubt(names: [Text]) -> List<Text> {
-  has_size = size_columns.any(column => names.has(column))
-  has_ignored = names.any(name => not read_columns.has(name))
-  if has_size and has_ignored { size_columns.filter(column => not names.has(column)) } else { [] }
+fn sizes_in_doubt(header: [Column?]) -> List<Text> {
+  has_size = header.any(column => column?.is_size == true)
+  has_ignored = header.any(column => column is none)
+  if not (has_size and has_ignored) { return [] }
+  Column.all.filter(column => column.is_size and not header.has(column)).map(column => "{column}")
 }
 
 const line_breaks = ascii_set("\r\n")
@@ -93,44 +96,54 @@ const line_breaks = ascii_set("\r\n")
 // Two ditto marks are valid CSV, and quote all that's between them. If that includes a row, the
 // cell has that row's comma and a line break.
 fn next_row(edit reader: csv.Reader) -> Bool {
-  if not reader.next() { return false }
-  if reader.row.any(cell => cell.has(',') and cell.find_in(line_breaks) is not none) {
+  has_row = reader.next() catch e { fail BadList { line: e.line, message: "{e.kind.message()}" } }
+  if has_row and reader.row.any(cell => cell.has(',') and cell.find_in(line_breaks) is not none) {
     fail BadList {
       line: reader.line,
       message: "a cell holds both a line break and a comma, so a quote may have swallowed a row",
     }
   }
 
-  true
+  has_row
 }
 
-data Row { names: [Text], cells: [Text], line: Int }
-
-// A column that the list lacks counts as empty.
-fn Row.cell(self, column: Str) -> Str {
-  at = @names.find_where(name => name == column) else return ""
-  @cells[at].trim_chars(padding)
-}
-
-const padding = ascii_set(" \t")
-
-fn Row.millimeters(self, column: Str) -> Millimeters? {
-  cell = @cell(column)
-  if cell.is_empty() { return none }
-  if cell.to_float() is some(number) and Millimeters.of(number) is some(mm) { return mm }
-  fail BadList { line: @line, message: "{column} must be a number" }
-}
+// Each cell is trimmed once, where it's read. A code and a time lose any Unicode space, as they do
+// in a log. A size loses only ASCII spaces and tabs.
+data Row { header: [Column?], cells: [Text], line: Int }
 
 fn Row.jump(self) -> Jump {
-  east_mm = @millimeters("east_mm")
-  north_mm = @millimeters("north_mm")
-  up_mm = @millimeters("up_mm")
-  station = @cell("station")
-  if station.is_blank() {
-    fail BadList { line: @line, message: "the station is missing" }
+  if @cells.size != @header.size {
+    fail @refusal("a row has a different number of cells than the header")
   }
 
-  time = unicode.trim(@cell("time"))
-  when = Window.parse(time, 0) else fail BadList { line: @line, message: window.not_a_time(time) }
-  Jump { station: station_code(station), time, window: when, east_mm, north_mm, up_mm }
+  east_mm = @millimeters(:east_mm)
+  north_mm = @millimeters(:north_mm)
+  up_mm = @millimeters(:up_mm)
+  station = @station()
+  time = unicode.trim(@cell(:time))
+  when = Window.parse(time, 0) else fail @refusal(window.not_a_time(time))
+  Jump { station, time, window: when, east_mm, north_mm, up_mm }
 }
+
+fn Row.station(self) -> Text {
+  cell = @cell(:station)
+  if cell.is_blank() { fail @refusal("the station is missing") }
+  station_code(cell)
+}
+
+const size_padding = ascii_set(" \t")
+
+fn Row.millimeters(self, column: Column) -> Millimeters? {
+  cell = @cell(column).trim_chars(size_padding)
+  if cell.is_empty() { return none }
+  if cell.to_float() is some(number) and Millimeters.of(number) is some(mm) { return mm }
+  fail @refusal("{column} must be a number")
+}
+
+// Returns the cell as it's written. A column that the list lacks counts as empty.
+fn Row.cell(self, column: Column) -> Str {
+  at = @header.find(column) else return ""
+  @cells[at]
+}
+
+fn Row.refusal(self, take message: Text) -> BadList { BadList { line: @line, message } }

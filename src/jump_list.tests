@@ -56,16 +56,17 @@ test refusal {
   "station,time,up_mm\nA,2011-03-11,NaN"   => "2: up_mm must be a number"
   "station,time,east_mm\nA,2011-03-11,1mm" => "2: east_mm must be a number"
   "station,time,up_mm\nA,2011-03-11,\t4 \nA,2011-03-11, " => "accepted"
+  "station,time,up_mm\nA,2011-03-11,\u{3000}4" => "2: up_mm must be a number"
   "station,time\nA,2011-03-11,"            => "2: a row has a different number of cells than the header"
   "\n\nstation,time,time"                  => "3: two columns have the same name"
 }
 
-table Column | heading: Str | cell: Str {
-  station    | "station"    | "A"
-  time       | "time"       | "2011-03-11"
-  east       | "east_mm"    | "1"
-  north      | "north_mm"   | "2"
-  up         | "up_mm"      | "3"
+table Known | heading: Str | cell: Str {
+  station   | "station"    | "A"
+  time      | "time"       | "2011-03-11"
+  east      | "east_mm"    | "1"
+  north     | "north_mm"   | "2"
+  up        | "up_mm"      | "3"
 }
 
 table Ignored | heading: Str {
@@ -82,14 +83,14 @@ type Place = Int where 0 <= it <= 9
 
 // Returns a list of one jump, with these columns put among the five that are read.
 fn list_with(more: [(Text, Place)]) -> Text {
-  var columns: List<(Text, Text)> = Column.all.map(each => ("{each.heading}", "{each.cell}"))
+  var columns: List<(Text, Text)> = Known.all.map(each => ("{each.heading}", "{each.cell}"))
   for (heading, place) in more { columns.insert(place % (columns.size + 1), (heading, "7")) }
   "{columns.map(each => each.0).join(",")}\n{columns.map(each => each.1).join(",")}\n"
 }
 
 test "ignored columns change nothing, and a column that's read can't be repeated among them" (
   ignored: List<(Ignored, Place)>,
-  repeated: Column,
+  repeated: Known,
   place: Place,
 ) {
   more = ignored.map(((column, at)) => ("{column.heading}", at))
