@@ -2,12 +2,12 @@
 part proofs/changes
 
 import ./contradictions
-import ./equipment { Action, Kind, Record }
+import ./equipment { Change, Kind, Record }
 import ./station { Station }
 import ./window { Window }
 
 // A change is doubtful if its record is part of a contradiction.
-pub data Change { record: Record, action: Action, window: Window, is_doubtful: Bool }
+pub data NearbyChange { change: Change, is_doubtful: Bool }
 
 pub spec fn changed_near(record: Record, window: Window, tolerance: Duration) -> Bool {
   record.installation.installed.is_near(window, tolerance)
@@ -20,45 +20,30 @@ pub spec fn has_sound_change(records: [Record], window: Window, tolerance: Durat
   }
 }
 
-// The change is one of its record's two, is near `window`, and is rightly marked as doubtful or
-// not.
-pub spec fn Change.counts(self, records: [Record], window: Window, tolerance: Duration) -> Bool {
-  @record.installation.time_of(@action) == @window
-    and @window.is_near(window, tolerance)
-    and @is_doubtful == contradictions.involve(@record, records)
+// The change is one of the records', is near `window`, and is rightly marked as doubtful or not.
+pub spec fn NearbyChange.counts(
+  self,
+  records: [Record],
+  window: Window,
+  tolerance: Duration,
+) -> Bool {
+  @change.is_among(records)
+    and @change.window.is_near(window, tolerance)
+    and @is_doubtful == contradictions.involve(@change.record, records)
 }
 
 // Returns each installation and removal that may have been within `tolerance` of `window`.
-pub fn near(records: [Record], window: Window, tolerance: Duration) -> List<Change> {
+pub fn near(records: [Record], window: Window, tolerance: Duration) -> List<NearbyChange> {
   claim result.is_empty() == records.all(record => not changed_near(record, window, tolerance))
-  claim every each: Change {
-    result.has(each) == (records.has(each.record) and each.counts(records, window, tolerance))
-  }
-
+  claim every each: NearbyChange { result.has(each) == each.counts(records, window, tolerance) }
   claim result.any(each => not each.is_doubtful) == has_sound_change(records, window, tolerance)
 
-  var found = List<Change>()
-  for at, record in records {
-    // The prover can find this by itself, but only after a long search.
-    invariant every each: Change {
-      found.has(each)
-        == (records[..at].has(each.record) and each.counts(records, window, tolerance))
-    }
-
-    if record.installation.installed.is_near(window, tolerance) {
-      found.push(change(record, :installed, record.installation.installed, records))
-    }
-
-    if record.installation.removed is some(removed) and removed.is_near(window, tolerance) {
-      found.push(change(record, :removed, removed, records))
-    }
-  }
-
-  found
-}
-
-fn change(record: Record, action: Action, window: Window, records: [Record]) -> Change {
-  Change { record, action, window, is_doubtful: contradictions.involve(record, records) }
+  equipment
+    .changes_where(records, time => time.is_near(window, tolerance))
+    .map(change => NearbyChange {
+      change,
+      is_doubtful: contradictions.involve(change.record, records),
+    })
 }
 
 spec fn surely_had(station: Station, kind: Kind, window: Window) -> Bool {

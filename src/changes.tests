@@ -1,8 +1,10 @@
 import ./samples { log_of, on, record }
 
 fn described(records: [Record], time: Str) -> List<Text> {
-  near(records, on(time), 0s)
-    .map(each => "{each.record.key.id} {each.action}" + if each.is_doubtful { "?" } else { "" })
+  near(records, on(time), 0s).map(
+    each => "{each.change.record.key.id} {each.change.action}"
+      + if each.is_doubtful { "?" } else { "" }
+  )
 }
 
 test "a change recorded only by date is found at any time in that day" {

@@ -1,7 +1,7 @@
 // Says which of a station's published editions still stand, and what the others' history lost.
 part proofs/editions
 
-import ./equipment { Action, Kind, Record, Statement }
+import ./equipment { Action, Change, Kind, Record, Statement }
 import ./station_log { StationLog }
 import ./window { Window }
 
@@ -42,48 +42,41 @@ pub fn stands(log: StationLog, logs: [StationLog]) -> Bool {
   log.prepared is none or not logs.any(other => replaces(other, log))
 }
 
-// An installation or a removal that a log records.
-pub data Event { record: Record, action: Action, window: Window }
-
-// Returns them in the order of the log's entries, with an entry's installation first.
-fn events_in(log: StationLog) -> List<Event> {
-  claim every event: Event { result.has(event) == records(log, event) }
-  claim every event: Event {
-    result.any(other => event.matches(other))
-      == has_change(log, event.record.key.kind, event.action, event.window)
+// Returns a log's changes in the order of its entries.
+fn changes_in(log: StationLog) -> List<Change> {
+  claim every change: Change { result.has(change) == is_stated_in(log, change) }
+  claim every change: Change {
+    result.any(other => matches(change, other))
+      == has_change(log, change.record.key.kind, change.action, change.window)
   }
 
-  var events = List<Event>()
-  for statement in log.statements {
-    installation = statement.installation else continue
-    record = Record { key: statement.key, source: statement.source, installation }
-    events.push(Event { record, action: :installed, window: installation.installed })
-    if installation.removed is some(removed) {
-      events.push(Event { record, action: :removed, window: removed })
-    }
-  }
+  records = log.statements.filter_map(each => Record {
+    key: each.key,
+    source: each.source,
+    installation: try each.installation,
+  })
 
-  events
+  equipment.changes_where(records, _ => true)
 }
 
-spec fn records(log: StationLog, event: Event) -> Bool {
-  event.record.installation.time_of(event.action) == event.window
-    and not (event.record.is_correction or event.record.is_disputed)
+spec fn is_stated_in(log: StationLog, change: Change) -> Bool {
+  change.record.installation.time_of(change.action) == change.window
+    and not (change.record.is_correction or change.record.is_disputed)
     and any statement in log.statements {
-      statement.key == event.record.key
-        and statement.source == event.record.source
-        and statement.installation == event.record.installation
+      statement.key == change.record.key
+        and statement.source == change.record.source
+        and statement.installation == change.record.installation
     }
 }
 
-// It may be the same change. Ids and models aren't compared, since editions can revise those.
-fn Event.matches(self, other: Event) -> Bool {
-  @record.key.kind == other.record.key.kind
-    and @action == other.action
-    and @window.is_near(other.window, 0s)
+// The two may be the same change. Ids and models aren't compared, since editions can revise those.
+fn matches(change: Change, other: Change) -> Bool {
+  change.record.key.kind == other.record.key.kind
+    and change.action == other.action
+    and change.window.is_near(other.window, 0s)
 }
 
-pub data ReplacedEdition { file: Text, prepared: Window, dropped: List<Event> }
+pub data ReplacedEdition { file: Text, prepared: Window, dropped: List<Change> }
 
 spec fn has_change(log: StationLog, kind: Kind, action: Action, time: Window) -> Bool {
   any statement in log.statements {
@@ -112,10 +105,10 @@ spec fn is_matched(
 
 // It names the log, and has just those of its changes that aren't matched.
 spec fn ReplacedEdition.describes(self, log: StationLog, logs: [StationLog]) -> Bool {
-  @file == log.source.file and log.prepared == @prepared and every event: Event {
-    @dropped.has(event)
-      == (records(log, event)
-        and not is_matched(log.station, event.record.key.kind, event.action, event.window, logs))
+  @file == log.source.file and log.prepared == @prepared and every change: Change {
+    @dropped.has(change)
+      == (is_stated_in(log, change)
+        and not is_matched(log.station, change.record.key.kind, change.action, change.window, logs))
   }
 }
 
@@ -133,20 +126,20 @@ pub spec fn lists_replaced(listed: [ReplacedEdition], code: Str, logs: [StationL
     }
 }
 
-fn standing_events(code: Str, logs: [StationLog]) -> List<Event> {
+fn standing_changes(code: Str, logs: [StationLog]) -> List<Change> {
   claim are_kept(result, code, logs)
 
-  var kept = List<Event>()
+  var kept = List<Change>()
   for at, log in logs {
-    invariant every event: Event {
-      kept.any(other => event.matches(other)) == any done in logs[..at] {
+    invariant every change: Change {
+      kept.any(other => matches(change, other)) == any done in logs[..at] {
         is_standing_edition(code, done, logs)
-          and has_change(done, event.record.key.kind, event.action, event.window)
+          and has_change(done, change.record.key.kind, change.action, change.window)
       }
     }
 
     if log.station == code and log.prepared is not none and stands(log, logs) {
-      kept.append(events_in(log))
+      kept.append(changes_in(log))
     }
   }
 
@@ -157,7 +150,7 @@ fn standing_events(code: Str, logs: [StationLog]) -> List<Event> {
 pub fn replaced(code: Str, logs: [StationLog]) -> List<ReplacedEdition> {
   claim lists_replaced(result, code, logs)
 
-  kept = standing_events(code, logs)
+  kept = standing_changes(code, logs)
   var found = List<ReplacedEdition>()
   for at, log in logs {
     invariant every done in logs[..at] {
@@ -173,7 +166,7 @@ pub fn replaced(code: Str, logs: [StationLog]) -> List<ReplacedEdition> {
     }
 
     if log.station == code and log.prepared is some(prepared) and not stands(log, logs) {
-      dropped = events_in(log).filter(event => not kept.any(other => event.matches(other)))
+      dropped = changes_in(log).filter(change => not kept.any(other => matches(change, other)))
       edition = ReplacedEdition { file: log.source.file, prepared, dropped }
       prove edition.describes(log, logs)
       found.push_unique(edition)  // A file that's named twice is still one edition.
@@ -198,14 +191,14 @@ pub proof fn no_change_vanishes(
   require statement.installation?.time_of(action) == time
 
   claim is_matched(log.station, statement.key.kind, action, time, logs) or any each in listed {
-    each.file == log.source.file and any event in each.dropped {
-      event.record.key == statement.key and event.action == action and event.window == time
+    each.file == log.source.file and any change in each.dropped {
+      change.record.key == statement.key and change.action == action and change.window == time
     }
   }
 
   installation = statement.installation else return
   record = Record { key: statement.key, source: statement.source, installation }
-  prove records(log, Event { record, action, window: time })
+  prove is_stated_in(log, Change { record, action, window: time })
 }
 
 // Editions can't all replace each other. For each that's replaced, one stands whose author could

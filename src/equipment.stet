@@ -167,6 +167,46 @@ pub data Record {
   is_disputed: Bool = false,  // another version of its entry stands too, or it corrects nothing
 }
 
+// An installation or a removal.
+pub data Change { record: Record, action: Action, window: Window }
+
+// It's the installation or the removal of one of these records.
+pub spec fn Change.is_among(self, records: [Record]) -> Bool {
+  records.has(@record) and @record.installation.time_of(@action) == @window
+}
+
+// Returns the changes whose times are wanted, in the records' order, with an installation first.
+pub fn changes_where(records: [Record], is_wanted: fn(Window) -> Bool) -> List<Change> {
+  claim every change: Change {
+    result.has(change) == (change.is_among(records) and is_wanted(change.window))
+  }
+
+  // This follows from that, and names each record's changes for the callers' proofs.
+  claim every record in records, action: Action {
+    if record.installation.time_of(action) is some(window) and is_wanted(window) {
+      result.has(Change { record, action, window })
+    }
+  }
+
+  var changes = List<Change>()
+  for at, record in records {
+    invariant every change: Change {
+      changes.has(change) == (change.is_among(records[..at]) and is_wanted(change.window))
+    }
+
+    installed = record.installation.installed
+    if is_wanted(installed) {
+      changes.push(Change { record, action: :installed, window: installed })
+    }
+
+    if record.installation.removed is some(removed) and is_wanted(removed) {
+      changes.push(Change { record, action: :removed, window: removed })
+    }
+  }
+
+  changes
+}
+
 // No entry has two records unless they're disputed, so a repeat can't conflict with itself.
 pub spec fn has_no_repeats(records: [Record]) -> Bool {
   every i in 0..records.size, j in 0..i { not is_repeat(records[j], records[i]) }

@@ -1,14 +1,15 @@
 // The report for programs to read. Its times are in UTC.
+import format { Flat }
 import io
 import json { Json }
 import time
-import ./changes { Change }
 import ./editions { ReplacedEdition }
-import ./equipment { Action, Kind, Record }
+import ./equipment { Action, Change, Kind, Record }
 import ./jump_list { Jump }
 import ./labels { Label, LabeledJump, Labeler }
 import ./station { Station }
 import ./timeline { Period, Status }
+import ./window { Window }
 import ./wording
 
 data StationView {
@@ -44,16 +45,8 @@ data RecordView {
 data ProblemView { problem: Text, evidence: List<EvidenceView> }
 data EvidenceView { source: Text, says: Text }
 
-data EditionView { file: Text, prepared: WindowView, dropped: List<DroppedView> }
+data EditionView { file: Text, prepared: WindowView, dropped: List<ChangeView> }
 data WindowView { earliest: time.Timestamp, latest: time.Timestamp }
-
-data DroppedView {
-  kind: Kind,
-  action: Action,
-  earliest: time.Timestamp,
-  latest: time.Timestamp,
-  record: RecordView,
-}
 
 data LabeledView {
   jump: JumpView,
@@ -72,9 +65,8 @@ data JumpView { station: Text, time: Text, east_mm: F64?, north_mm: F64?, up_mm:
 data ChangeView {
   kind: Kind,
   action: Action,
-  earliest: time.Timestamp,
-  latest: time.Timestamp,
-  contradicted: Bool,
+  window: Flat<WindowView>,
+  contradicted: Bool?,  // left out for a dropped change, which is in no station's records
   record: RecordView,
 }
 
@@ -129,17 +121,8 @@ fn station_view(station: Station) -> StationView {
 fn edition_view(edition: ReplacedEdition) -> EditionView {
   EditionView {
     file: edition.file,
-    prepared: WindowView {
-      earliest: time.Timestamp.of(edition.prepared.first),
-      latest: time.Timestamp.of(edition.prepared.last),
-    },
-    dropped: edition.dropped.map(event => DroppedView {
-      kind: event.record.key.kind,
-      action: event.action,
-      earliest: time.Timestamp.of(event.window.first),
-      latest: time.Timestamp.of(event.window.last),
-      record: record_view(event.record),
-    }),
+    prepared: window_view(edition.prepared),
+    dropped: edition.dropped.map(change => change_view(change, none)),
   }
 }
 
@@ -175,7 +158,7 @@ fn labeled_view(labeled: LabeledJump) -> LabeledView {
   LabeledView {
     jump: jump_view(labeled.jump),
     label: labeled.label,
-    changes: labeled.evidence.changes.map(change_view),
+    changes: labeled.evidence.changes.map(each => change_view(each.change, each.is_doubtful)),
     neighbor_jumps: labeled.evidence.neighbor_jumps.map(jump_view),
     unplaced_jumps: labeled.evidence.unplaced_jumps.first_items(wording.max_unplaced)
       .map(jump_view),
@@ -189,13 +172,16 @@ fn jump_view(jump: Jump) -> JumpView {
   JumpView { station, time, east_mm, north_mm, up_mm }
 }
 
-fn change_view(change: Change) -> ChangeView {
+fn change_view(change: Change, contradicted: Bool?) -> ChangeView {
   ChangeView {
     kind: change.record.key.kind,
     action: change.action,
-    earliest: time.Timestamp.of(change.window.first),
-    latest: time.Timestamp.of(change.window.last),
-    contradicted: change.is_doubtful,
+    window: Flat(window_view(change.window)),
+    contradicted,
     record: record_view(change.record),
   }
+}
+
+fn window_view(window: Window) -> WindowView {
+  WindowView { earliest: time.Timestamp.of(window.first), latest: time.Timestamp.of(window.last) }
 }

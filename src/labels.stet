@@ -1,7 +1,7 @@
 // Labels each jump by the maintenance near it, and by what the neighboring stations did.
 part proofs/labels
 
-import ./changes { Change }
+import ./changes { NearbyChange }
 import ./jump_list { Jump, Threshold }
 import ./network { Network, Proximity }
 
@@ -15,7 +15,7 @@ pub type Label =
   | incomplete_log        // no change is recorded, but one may be missing
 
 pub data Evidence {
-  changes: List<Change>,
+  changes: List<NearbyChange>,
   is_equipment_known: Bool,
   neighbor_jumps: List<Jump>,
   unplaced_jumps: List<Jump>,   // at stations that may or may not be neighbors
@@ -85,10 +85,8 @@ spec fn stayed_still(
 // The evidence has every nearby change at the jump's station, and no other.
 spec fn Evidence.lists_changes(self, jump: Jump, network: Network, tolerance: Duration) -> Bool {
   station = network.station(jump.station) else return @changes.size == 0
-  every change: Change {
-    @changes.has(change)
-      == (station.records.has(change.record)
-        and change.counts(station.records, jump.window, tolerance))
+  every change: NearbyChange {
+    @changes.has(change) == change.counts(station.records, jump.window, tolerance)
   }
 }
 

@@ -2,7 +2,7 @@
 import io
 import printf
 import time
-import ./equipment { Kind }
+import ./equipment { Change, Kind }
 import ./jump_list { Jump }
 import ./labels { LabeledJump, Labeler }
 import ./station { Station }
@@ -90,9 +90,8 @@ fn replaced_lines(stations: [Station]) -> List<Text> {
       lines.push(
         "  {station.code} {edition.file}, prepared {edition.prepared.text_at(station.offset)}"
       )
-      for event in edition.dropped {
-        what = "{event.record.key.kind} {event.action} {event.window.text_at(station.offset)}"
-        lines.push("    dropped: {what}: {wording.equipment(event.record)}")
+      for change in edition.dropped {
+        lines.push("    dropped: {change_text(change, station.offset)}")
       }
     }
   }
@@ -105,10 +104,9 @@ fn jump_lines(labeled: LabeledJump, offset: time.Offset?) -> List<Text> {
   evidence = labeled.evidence
   var lines: List<Text> = ["  {jump_text(labeled.jump)}: {labeled.label}"]
   if offset is some(local) {
-    for change in evidence.changes {
-      doubt = if change.is_doubtful { ", in a contradicted record" } else { "" }
-      what = "{change.record.key.kind} {change.action} {change.window.text_at(local)}"
-      lines.push("    {what}{doubt}: {wording.equipment(change.record)}")
+    for nearby in evidence.changes {
+      doubt = if nearby.is_doubtful { ", in a contradicted record" } else { "" }
+      lines.push("    {change_text(nearby.change, local, doubt)}")
     }
   } else {
     lines.push("    the station has no log")
@@ -129,6 +127,11 @@ fn jump_lines(labeled: LabeledJump, offset: time.Offset?) -> List<Text> {
   }
 
   lines
+}
+
+fn change_text(change: Change, offset: time.Offset, remark: Str = "") -> Text {
+  when = change.window.text_at(offset)
+  "{change.record.key.kind} {change.action} {when}{remark}: {wording.equipment(change.record)}"
 }
 
 fn jump_text(jump: Jump) -> Text {

@@ -2,10 +2,10 @@
 part of editions
 
 // `kept` has a match for a change exactly when one of the station's standing editions does.
-spec fn are_kept(kept: [Event], code: Str, logs: [StationLog]) -> Bool {
-  every event: Event {
-    kept.any(other => event.matches(other))
-      == is_matched(code, event.record.key.kind, event.action, event.window, logs)
+spec fn are_kept(kept: [Change], code: Str, logs: [StationLog]) -> Bool {
+  every change: Change {
+    kept.any(other => matches(change, other))
+      == is_matched(code, change.record.key.kind, change.action, change.window, logs)
   }
 }
 
