@@ -42,8 +42,8 @@ data RecordView {
   source: Text,
 }
 
-data ProblemView { problem: Text, evidence: List<EvidenceView> }
-data EvidenceView { source: Text, says: Text }
+data ProblemView { problem: Text, evidence: List<CitationView> }
+data CitationView { source: Text, says: Text }
 
 data EditionView { file: Text, prepared: WindowView, dropped: List<ChangeView> }
 data WindowView { earliest: time.Timestamp, latest: time.Timestamp }
@@ -111,8 +111,8 @@ fn station_view(station: Station) -> StationView {
     periods: station.periods.map(period_view),
     contradictions: station.contradictions.map(contradiction => ProblemView {
       problem: wording.problem(contradiction),
-      evidence: wording.evidence(contradiction, 0)
-        .map(each => EvidenceView { source: "{each.source}", says: each.says }),
+      evidence: wording.citations(contradiction, 0)
+        .map(each => CitationView { source: "{each.source}", says: each.says }),
     }),
     replaced_editions: if replaced.is_empty() { none } else { replaced },
   }

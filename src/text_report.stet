@@ -71,7 +71,7 @@ fn contradiction_lines(stations: [Station]) -> List<Text> {
   for station in stations {
     for contradiction in station.contradictions {
       lines.push("  {station.code}: {wording.problem(contradiction)}")
-      for each in wording.evidence(contradiction, station.offset) {
+      for each in wording.citations(contradiction, station.offset) {
         lines.push("    {each.source}: {each.says}")
       }
     }

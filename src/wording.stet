@@ -34,31 +34,31 @@ pub fn problem(contradiction: Contradiction) -> Text {
 }
 
 // What a log says at one place.
-pub data Evidence { source: Source, says: Text }
+pub data Citation { source: Source, says: Text }
 
-pub fn evidence(contradiction: Contradiction, offset: time.Offset) -> List<Evidence> {
+pub fn citations(contradiction: Contradiction, offset: time.Offset) -> List<Citation> {
   match contradiction {
     :rival_versions(about) | :no_original(about) =>
-      about.versions.map(each => statement_evidence(each, offset))
-    :backwards(record) => [record_evidence(record, offset)]
-    :overlap(a, b) => [record_evidence(a, offset), record_evidence(b, offset)]
-    :crowded_out(record, others) => ([record] + others).map(each => record_evidence(each, offset))
-    :rival_positions(stated) => stated.map(((position, source)) => Evidence {
+      about.versions.map(each => statement_citation(each, offset))
+    :backwards(record) => [record_citation(record, offset)]
+    :overlap(a, b) => [record_citation(a, offset), record_citation(b, offset)]
+    :crowded_out(record, others) => ([record] + others).map(each => record_citation(each, offset))
+    :rival_positions(stated) => stated.map(((position, source)) => Citation {
       source,
       says: "latitude {position.latitude}, longitude {position.longitude}",
     })
   }
 }
 
-fn statement_evidence(statement: Statement, offset: time.Offset) -> Evidence {
+fn statement_citation(statement: Statement, offset: time.Offset) -> Citation {
   var says =
     statement.installation.map(each => stay(each, statement.key.kind, offset)) else "withdrawn"
   if statement.issued is some(issued) { says.add(" (correction of {issued.text_at(offset)})") }
-  Evidence { source: statement.source, says }
+  Citation { source: statement.source, says }
 }
 
-fn record_evidence(record: Record, offset: time.Offset) -> Evidence {
-  Evidence { source: record.source, says: stay(record.installation, record.key.kind, offset) }
+fn record_citation(record: Record, offset: time.Offset) -> Citation {
+  Citation { source: record.source, says: stay(record.installation, record.key.kind, offset) }
 }
 
 fn stay(installation: Installation, kind: Kind, offset: time.Offset) -> Text {
