@@ -1,4 +1,5 @@
 import ./log_file
+import ./refusals { damaged, edited, why_refused }
 import ./samples { on }
 
 const sample = """
@@ -27,8 +28,7 @@ const sample = """
   """
 
 fn read_with(part: Str, replacement: Str) -> StationLog {
-  expect sample.contains(part)
-  log_file.parse("a.xml", sample.replace(part, replacement))
+  log_file.parse("a.xml", edited(sample, part, replacement))
 }
 
 test "an edition's entries are read as originals, in the order of the file" {
@@ -100,10 +100,7 @@ test "any other time is an instant, even one that comes to midnight" {
 }
 
 // Returns why the sample is refused once `part` is replaced.
-fn refusal(part: Str, replacement: Str) -> Text {
-  _ = read_with(part, replacement) catch e { return "{e.line}: {e.message}" }
-  "accepted"
-}
+fn refusal(part: Str, replacement: Str) -> Text { why_refused(() => read_with(part, replacement)) }
 
 test refusal {
   "geo:siteLog", "geo:other"    => "1: <GeodesyML> needs <siteLog>"
@@ -228,10 +225,7 @@ test "elements may be nested 100 deep, and no more" {
 }
 
 test "a damaged edition is read or refused at one of its lines" (position: u16, byte: u8?) {
-  var document = copy sample.bytes
-  at = Int(position) % document.size
-  if byte is some(new) { document[at] = new } else { document.truncate(at) }
-  log = log_file.parse("a.xml", document) catch e {
+  log = log_file.parse("a.xml", damaged(sample, position, byte)) catch e {
     expect 1 <= e.line <= 23
     return
   }

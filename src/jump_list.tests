@@ -1,4 +1,5 @@
 import ./log_file
+import ./refusals { why_refused }
 import ./samples { on }
 
 test "columns are found by name, and times are in UTC unless they say otherwise" {
@@ -41,10 +42,7 @@ test "a list and a log ignore the same spaces around a name, a code and a time" 
     == [Jump { station: "TSKB", time: "2011-03-11", window: on("2011-03-11"), up_mm: 4.0 }]
 }
 
-fn refusal(text: Str) -> Text {
-  _ = parse(text) catch e { return "{e.line}: {e.message}" }
-  "accepted"
-}
+fn refusal(text: Str) -> Text { why_refused(() => parse(text)) }
 
 test refusal {
   "station,time"                           => "accepted"

@@ -1,4 +1,5 @@
 import ./log_file
+import ./refusals { damaged, edited, why_refused }
 import ./samples { on }
 import ./xml { Malformed }
 
@@ -58,11 +59,7 @@ test "0, 0 is no position, but a single zero is one" {
 
 // Returns why the sample is refused once `part` is replaced.
 fn refusal(part: Str, replacement: Str) -> Text {
-  _ = log_file.parse("a.xml", sample.replace(part, replacement)) catch e {
-    return "{e.line}: {e.message}"
-  }
-
-  "accepted"
+  why_refused(() => log_file.parse("a.xml", edited(sample, part, replacement)))
 }
 
 test refusal {
@@ -112,10 +109,7 @@ test "a position that isn't a number is refused" {
 }
 
 test "a damaged log is read or refused at one of its lines" (position: u16, byte: u8?) {
-  var document = copy sample.bytes
-  at = Int(position) % document.size
-  if byte is some(new) { document[at] = new } else { document.truncate(at) }
-  log = log_file.parse("a.xml", document) catch e {
+  log = log_file.parse("a.xml", damaged(sample, position, byte)) catch e {
     expect 1 <= e.line <= 17
     return
   }

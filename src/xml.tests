@@ -1,3 +1,5 @@
+import ./refusals { damaged, why_refused }
+
 const sample = """
   <?xml version="1.0" encoding="UTF-8"?>
   <!DOCTYPE log><!-- a comment -->
@@ -24,10 +26,7 @@ test "the root's name is found without reading the rest" {
   expect Xml.root_name(each("", "text", "<!-- <a/> -->", "<a")) is none
 }
 
-fn refusal(document: Str) -> Text {
-  _ = Xml.parse(document, 2) catch e { return "{e.line}: {e.message}" }
-  "accepted"
-}
+fn refusal(document: Str) -> Text { why_refused(() => Xml.parse(document, 2)) }
 
 test refusal {
   ""                    => "1: expected one root element, and no text outside it"
@@ -46,8 +45,7 @@ test refusal {
 }
 
 test "a damaged document is read or refused, and never crashes Go" (position: u16, byte: u8) {
-  var document = copy sample.bytes
-  document[Int(position) % document.size] = byte
+  document = damaged(sample, position, byte)
   name = Xml.root_name(document)
   root = Xml.parse(document, 2) catch e {
     expect e.line >= 1
