@@ -1,5 +1,5 @@
 import ./equipment { Kind, Source }
-import ./samples { on, stay }
+import ./samples { CloseTime, on, stay }
 
 // A statement about entry 1 of its kind. With no model, it withdraws the entry.
 fn says(line: Int, model: Str?, issued: Str? = none, kind: Kind = :antenna) -> Statement {
@@ -90,23 +90,15 @@ test "a correction's removal is replaced by a later correction, even one from be
   expect outcome([says(1, "A"), foretold, says(3, "C", "2005-01-01")]) == "C"
 }
 
-table When | text: Str? {
-  unset    | none
-  day      | "2012-01-01"
-  morning  | "2012-01-01T09:00:00"
-  evening  | "2012-01-01T21:00:00"
-  next_day | "2012-01-02"
-}
-
 type Model = a | b
 
 test "no entry is lost, and the order of the logs doesn't matter" (
-  said: List<(Kind, Model?, When, When)>,
+  said: List<(Kind, Model?, CloseTime?, CloseTime?)>,
 ) {
   var statements = List<Statement>()
   for line, (kind, model, issued, removed) in said {
-    installation = model.map(each => stay(each.name, "2001-01-01", removed.text))
-    statements.push(Statement { ..says(line, none, issued.text, kind), installation })
+    installation = model.map(each => stay(each.name, "2001-01-01", removed?.text))
+    statements.push(Statement { ..says(line, none, issued?.text, kind), installation })
   }
 
   entries = apply(statements)

@@ -3,12 +3,12 @@ import ./samples { edition_of, log_of, placed, record }
 import ./station
 
 // The earlier edition has one antenna.
-fn is_replaced(installed: Str, removed: Str?, prepared: Str, later: Str) -> Bool {
+fn later_one_replaces(installed: Str, removed: Str?, prepared: Str, later: Str) -> Bool {
   earlier = edition_of("HILL", prepared, [record(:antenna, "A", installed, removed)])
   replaces(edition_of("HILL", later, []), earlier)
 }
 
-test is_replaced {
+test later_one_replaces {
   "2001-01-01", none, "2003-07-01", "2003-07-02"                            => true
   "2001-01-01", none, "2003-07-02", "2003-07-01"                            => false
   "2001-01-01", none, "2003-07-01", "2003-07-01T23:59"                      => false

@@ -7,6 +7,17 @@ import ./window { Window }
 // Reads a date or a time, in UTC unless it has an offset.
 pub fn on(text: Str) -> Window { Window.parse(text, 0) else panic("that's a date or a time") }
 
+// Times to draw from, which touch, contain or just miss one another.
+pub table CloseTime | text: Str {
+  first_day         | "2010-01-01"
+  midnight          | "2010-01-02T00:00:00"
+  second_day        | "2010-01-02"
+  noon              | "2010-01-02T12:00:00"
+  third_day         | "2010-01-03"
+  evening           | "2010-01-02T21:00:00"
+  japans_day        | "2010-01-02+09:00"
+}
+
 pub fn stay(model: Str, installed: Str, removed: Str? = none) -> Installation {
   Installation {
     equipment: Equipment { model },

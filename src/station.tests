@@ -1,5 +1,5 @@
 import ./equipment { Kind }
-import ./samples { log_of, on, record }
+import ./samples { CloseTime, log_of, on, record }
 
 fn only_station(logs: [StationLog]) -> Station {
   [station] = from_logs(logs) else panic("the logs are of one station")
@@ -79,17 +79,7 @@ test "logs that disagree keep both positions, and are shown in UTC if their offs
   expect disputed.contradictions is [:rival_positions(_)]
 }
 
-table When   | text: Str {
-  first_day  | "2010-01-01"
-  midnight   | "2010-01-02T00:00:00"
-  second_day | "2010-01-02"
-  noon       | "2010-01-02T12:00:00"
-  third_day  | "2010-01-03"
-  evening    | "2010-01-02T21:00:00"
-  japans_day | "2010-01-02+09:00"
-}
-
-type Stays = List<(Kind, When, When?)> where it.size <= 6
+type Stays = List<(Kind, CloseTime, CloseTime?)> where it.size <= 6
 
 test "every record stays visible, and the timeline and the list agree on conflicts" (stays: Stays) {
   var records = List<Record>()
@@ -111,11 +101,11 @@ test "every record stays visible, and the timeline and the list agree on conflic
   }
 }
 
-data Stay { installed: When, removed: When? }
+data Stay { installed: CloseTime, removed: CloseTime? }
 
-// Returns the first moment at or after `start` that this could mean.
-fn When.first_from(self, start: Moment) -> Moment? {
-  window = on(@text)
+// Returns the first moment at or after `start` that `time` could mean.
+fn first_from(time: CloseTime, start: Moment) -> Moment? {
+  window = on(time.text)
   first = max(window.first, start)
   if first <= window.last { first } else { none }
 }
@@ -123,13 +113,13 @@ fn When.first_from(self, start: Moment) -> Moment? {
 // Tries every order of the stays, and has each come and go as early as its dates allow.
 fn can_take_turns(stays: [Stay], free_from: Moment) -> Bool {
   for at, stay in stays {
-    put_in = stay.installed.first_from(free_from) else continue
+    put_in = first_from(stay.installed, free_from) else continue
     removed = stay.removed else {
       if stays.size == 1 { return true }
       continue
     }
 
-    gone = removed.first_from(put_in + 1m) else continue
+    gone = first_from(removed, put_in + 1m) else continue
     if can_take_turns(stays[..at] + stays[at + 1..], gone) { return true }
   }
 
@@ -150,15 +140,15 @@ type Extras = List<Stay> where it.size <= 2
 
 // Stays that were all drawn would nearly always clash, so two of them are a swap.
 test "a log has no contradiction exactly when all its entries can be true together" (
-  start: When,
-  end: When?,
+  start: CloseTime,
+  end: CloseTime?,
   extras: Extras,
 ) {
-  for swapped in When.all {
+  for swapped in CloseTime.all {
     pair = [Stay { installed: start, removed: swapped }, Stay { installed: swapped, removed: end }]
     expect_right_verdict(pair + extras)
-    for installed in When.all {
-      for removed in When.all { expect_right_verdict(pair + [Stay { installed, removed }]) }
+    for installed in CloseTime.all {
+      for removed in CloseTime.all { expect_right_verdict(pair + [Stay { installed, removed }]) }
     }
   }
 }

@@ -77,19 +77,19 @@ test "a record that ends before it begins covers no time" {
 // hours, so that there's always a later one in the same day.
 type Hour = Int where 0 <= it <= 11
 type Day = Int where 0 <= it <= 2
-type When = date(Day) | exact(Hour)
-type Stays = List<(When, When?)> where it.size <= 5
+type ModelTime = date(Day) | exact(Hour)
+type Stays = List<(ModelTime, ModelTime?)> where it.size <= 5
 
 fn hour(count: Int) -> Moment { Moment.epoch() + count * 1h }
 
-fn When.hours(self) -> List<Int> {
+fn ModelTime.hours(self) -> List<Int> {
   match self {
     :date(day) => List.filled_by(24, at => day * 24 + at)
     :exact(quarter_day) => [quarter_day * 6]
   }
 }
 
-fn When.window(self) -> Window {
+fn ModelTime.window(self) -> Window {
   match self {
     :date(day) => Window.day(time.Date.from_day_number(day), 0)
     :exact(quarter_day) => Window.at(hour(quarter_day * 6))
@@ -97,12 +97,12 @@ fn When.window(self) -> Window {
 }
 
 // Returns each pair of hours between which a stay might have lasted.
-fn readings(stay: (When, When?)) -> List<(Int, Int)> {
+fn readings(stay: (ModelTime, ModelTime?)) -> List<(Int, Int)> {
   outs = stay.1?.hours() else [1000]
   stay.0.hours().flat_map(put_in => outs.filter(out => put_in < out).map(out => (put_in, out)))
 }
 
-fn may_come_first(stay: (When, When?), other: (When, When?)) -> Bool {
+fn may_come_first(stay: (ModelTime, ModelTime?), other: (ModelTime, ModelTime?)) -> Bool {
   earliest_out = readings(stay).map(each => each.1).min() else return false
   readings(other).any(each => earliest_out <= each.0)
 }
