@@ -1,11 +1,12 @@
 // Runs the program on drawn networks, and compares its reports with the models and with each other.
 import json
-import server/scenarios { run_command }
+import server/scenarios { run_command, write_file }
 import ../main { with_tool }
+import ../refusals { edited }
 import ./findings { findings_in, replaced_editions_in }
 import ./model
 import ./text_model { evened }
-import ./world { Edits, HalfMm, Sizes, Visits, World, mm_text }
+import ./world { Edits, HalfMm, LogFile, Sizes, Visits, World, file_name, mm_text }
 
 type Hours = Int where 0 <= it <= 30
 
@@ -59,6 +60,16 @@ table Zero | written: Text {
   exponent | "+0e3"
 }
 
+// Gives a position to a log that has none. It adds no line, since reports give the entries' lines.
+fn placed_at(log: LogFile, latitude: Zero, longitude: Zero) -> Text {
+  if log.prepared is none {
+    position = "<position latitude='{latitude.written}' longitude='{longitude.written}'/>"
+    edited(log.text(), "<antennas>", "{position}<antennas>")
+  } else {
+    edited(log.text(), "<gml:pos>", "<gml:pos>{latitude.written} {longitude.written}")
+  }
+}
+
 test "a position of 0, 0 gives the same report as no position, in drawn logs of either form" (
   visits: Visits,
   edits: Edits,
@@ -67,9 +78,17 @@ test "a position of 0, 0 gives the same report as no position, in drawn logs of 
 ) with scenarios {
   drawn = World.after(edits, visits)
   with_tool(() => {
-    without = run_command(drawn.write_files())
+    arguments = drawn.write_files()
+    without = run_command(arguments)
     expect without.exit_code == 0
-    expect run_command(drawn.write_files((latitude.written, longitude.written))) == without
+
+    for at, log in drawn.logs {
+      if log.step is none {
+        write_file(file_name(at), placed_at(log, latitude, longitude))
+      }
+    }
+
+    expect run_command(arguments) == without
   })
 }
 

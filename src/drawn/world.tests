@@ -147,9 +147,8 @@ pub fn When.written(self) -> Text {
 // A correction's file can come before or after its original's, by name and on the command line.
 pub fn file_name(at: Int) -> Text { "{(at * 7 + 5) % 23}.xml" }
 
-// Writes the world's files, and returns the arguments that name them. With `placeholder`, a log
-// that has no position gives that latitude and longitude.
-pub fn World.write_files(self, placeholder: (Text, Text)? = none) -> Text {
+// Writes the world's files, and returns the arguments that name them.
+pub fn World.write_files(self) -> Text {
   var options = List<Text>()
   for list in 0..=@last_list {
     write_file("{list}.csv", @csv(list))
@@ -159,10 +158,7 @@ pub fn World.write_files(self, placeholder: (Text, Text)? = none) -> Text {
   var arguments = options.join(" ")
   for at, log in @logs {
     name = file_name(at)
-    write_file(
-      name,
-      log.prepared.map(when => log.geodesy_ml(when, placeholder)) else log.xml(placeholder),
-    )
+    write_file(name, log.text())
     arguments = if at % 2 == 0 { "{arguments} {name}" } else { "{name} {arguments}" }
   }
 
@@ -181,13 +177,12 @@ fn Listed.row(self) -> Text {
 
 pub fn mm_text(size: HalfMm) -> Text { "{F64(size) / 2.0}" }
 
-fn LogFile.xml(self, placeholder: (Text, Text)?) -> Text {
+pub fn LogFile.text(self) -> Text { @prepared.map(when => @geodesy_ml(when)) else @xml() }
+
+fn LogFile.xml(self) -> Text {
   var text = "<stationLog station='{@site.code}' utcOffset='+0{@hours_east}:00'>\n"
   if @step is some(step) {
     text.add("<position latitude='36' longitude='{140.0 + 0.3 * F64(step)}'/>\n")
-  } else if placeholder is some((latitude, longitude)) {
-    // This gets no line of its own, since reports give the entries' lines.
-    text.add("<position latitude='{latitude}' longitude='{longitude}'/>")
   }
 
   for kind in Kind.all {
@@ -212,7 +207,7 @@ fn Stay.xml(self) -> Text {
   "<model>M</model><installed>{installed}</installed><removed>{removed}</removed>"
 }
 
-fn LogFile.geodesy_ml(self, prepared: When, placeholder: (Text, Text)?) -> Text {
+fn LogFile.geodesy_ml(self, prepared: When) -> Text {
   offset = "+0{@hours_east}:00"
   var monument = "", entries = List<Text>()
   for each in @said {
@@ -226,8 +221,6 @@ fn LogFile.geodesy_ml(self, prepared: When, placeholder: (Text, Text)?) -> Text 
     }
   }
 
-  pos = @step.map(step => "36 {140.0 + 0.3 * F64(step)}")
-    else placeholder.map(((latitude, longitude)) => "{latitude} {longitude}")
-    else ""
+  pos = @step.map(step => "36 {140.0 + 0.3 * F64(step)}") else ""
   published.edition(prepared.written() + offset, entries, monument, pos, @site.code)
 }
