@@ -27,9 +27,8 @@
 - One unreadable or malformed file stops the run, with no report. It might have held a correction.
 - Station codes ignore ASCII case. Entry ids don't. Spaces around a code, a time or a column's name are
   ignored, even full-width ones. Around a jump's size, only ASCII spaces and tabs are.
-- In a log, comments, processing instructions, a DOCTYPE, elements' prefixes, `xmlns` and `xml:` attributes, and
-  `xsi:` attributes whose prefix is declared are ignored. The exception is a DOCTYPE that holds a processing
-  instruction with an unpaired apostrophe, which is refused.
+- In a log, comments, processing instructions, a DOCTYPE, elements' prefixes, and `xmlns`, `xml:` and `xsi:`
+  attributes are ignored, apart from the refusals among the limits in README.md.
 - The rule on a line break and a comma covers the header's cells too, and a lone CR is a line break.
 - Warnings of size columns come before the report, once for each time a list is named, and not if the run is
   refused. A column with no name counts as ignored.

@@ -7,6 +7,10 @@ cp -R "$project/examples" .
 "$PROGRAM" examples/*.xml --jumps examples/jumps.csv > report.txt
 diff "$project/test/expected/report.txt" report.txt
 
+# README.md shows the report's last section.
+sed -n '/^    Jumps: /,/^$/s/^    //p' "$project/README.md" > shown.txt
+sed -n '/^Jumps: /,$p' report.txt | diff shown.txt -
+
 code=0
 "$PROGRAM" examples/*.xml > /dev/full 2> err || code=$?
 test "$code" = 3
