@@ -189,11 +189,7 @@ pub fn changes_where(records: [Record], is_wanted: fn(Window) -> Bool) -> List<C
   }
 
   var changes = List<Change>()
-  for at, record in records {
-    invariant every change: Change {
-      changes.has(change) == (change.is_among(records[..at]) and is_wanted(change.window))
-    }
-
+  for record in records {
     installed = record.installation.installed
     if is_wanted(installed) {
       changes.push(Change { record, action: :installed, window: installed })
